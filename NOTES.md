@@ -17,3 +17,7 @@
 ## Other rules
 - The hash is the same on every machine and in every release, since routers that ran different
   hashes would split traffic.
+- One bad line refuses the whole table, and the message gives the line's number.
+- A range has to have a prefix length, and no bits set after the prefix. 239.1.0.0/8 is refused,
+  since it's probably a slip. So is an address with a leading zero, which some tools read as octal.
+- An empty table is valid, and an entry that's repeated counts once.

@@ -1,0 +1,53 @@
+test "a table can have comments, blank lines, tabs and CR LF" {
+  expect parse_table("# RPs\r\n\r\n 239.1.0.0/16\t10.0.0.1  # site A\r\n0.0.0.0/0 10.0.0.2") == [
+    Candidate { range: Range { first: 0xef01_0000, length: 16 }, rp: 0x0a00_0001 },
+    Candidate { range: Range { first: 0, length: 0 }, rp: 0x0a00_0002 },
+  ]
+}
+
+test "a table can be empty" {
+  expect parse_table(each("", "\n", "# nothing yet")).is_empty()
+}
+
+test "a table reads back as it was written" (candidates: List<Candidate>) {
+  lines = candidates.map(entry => "{range_text(entry.range)} {address_text(entry.rp)}\n")
+  expect parse_table(lines.join("")) == candidates
+}
+
+fn problem_with(entry: Str) -> Problem? {
+  _ = parse_table(entry) catch bad { return bad.problem }
+  none
+}
+
+test "each kind of bad entry is refused" {
+  expect problem_with("239.0.0.0/8") == :bad_entry
+  expect problem_with("239.0.0.0/8 10.0.0.1 7") == :bad_entry
+  expect problem_with("239.0.0.0 10.0.0.1") == :bad_range
+  expect problem_with("239.0.0/8 10.0.0.1") == :bad_range
+  expect problem_with("ff05::/16 10.0.0.1") == :bad_range
+  expect problem_with("239.0.0.0/ 10.0.0.1") == :bad_length
+  expect problem_with("239.0.0.0/33 10.0.0.1") == :bad_length
+  expect problem_with("239.0.0.0/-8 10.0.0.1") == :bad_length
+  expect problem_with("239.0.0.0/264 10.0.0.1") == :bad_length
+  expect problem_with("239.0.0.0/99999999999999999999 10.0.0.1") == :bad_length
+  expect problem_with("239.1.0.0/15 10.0.0.1") == :stray_bits
+  expect problem_with("224.0.0.0/0 10.0.0.1") == :stray_bits
+  expect problem_with("239.0.0.0/8 10.0.0.256") == :bad_rp
+  expect problem_with("239.0.0.0/8 10.0.0.010") == :bad_rp
+  expect problem_with("239.0.0.0/8 ::ffff:10.0.0.1") == :bad_rp
+}
+
+test "a line's number counts comments and blank lines" {
+  expect parse_table("# RPs\n\n239.0.0.0/8 10.0.0.1\noops\n") fails BadLine { number: 4, .. }
+}
+
+test "a group is a single IPv4 address" {
+  expect parse_group("239.1.2.3") == 0xef01_0203
+  expect parse_group(each("", "239.1.2", "239.1.2.3/32", "ff05::2")) fails :bad_group
+}
+
+test "an answer names the RP and its range" {
+  winner = Candidate { range: Range { first: 0xef01_0000, length: 16 }, rp: 0x0a00_0001 }
+  expect answer_text(winner) == "10.0.0.1 239.1.0.0/16"
+  expect answer_text(none) == "none"
+}
