@@ -21,3 +21,4 @@
 - A range has to have a prefix length, and no bits set after the prefix. 239.1.0.0/8 is refused,
   since it's probably a slip. So is an address with a leading zero, which some tools read as octal.
 - An empty table is valid, and an entry that's repeated counts once.
+- `lookup` stops at the first bad group, after it has printed the answers before it.
