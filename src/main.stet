@@ -1,4 +1,4 @@
-// rp-lookup lookup TABLE [GROUP...]
+// rp-lookup lookup TABLE [GROUP...] [--scan]
 //
 // Exits with 2 for a bad command line or input that's malformed or can't be read.
 import cli
@@ -6,12 +6,17 @@ import io
 import ./election { Candidate }
 import ./notation
 import ./ranges { Address }
+import ./rp_set { RpSet }
 
 // Finds the rendezvous point (RP) that serves a multicast group. Each line of TABLE is a range and
 // a candidate RP, as in `239.1.0.0/16 10.0.0.1`.
 type Command =
   // print the RP of each group, or of each line of standard input
-  | lookup(table: cli.File, groups: List<Text>)
+  | lookup(table: cli.File, groups: List<Text>, LookupOptions)
+
+data LookupOptions {
+  scan: Bool,  // use the linear scan in place of the trie
+}
 
 Command is cli.Cli
 
@@ -41,16 +46,22 @@ fn each_group(operands: [Text], visit: fn(Address)) {
   })
 }
 
-fn lookup(candidates: [Candidate], operands: [Text]) {
-  each_group(operands, group => {
-    answer = election.scan(candidates, group)
-    Console.print("{notation.address_text(group)} {notation.answer_text(answer)}")
-  })
+fn print_answer(group: Address, answer: Candidate?) {
+  Console.print("{notation.address_text(group)} {notation.answer_text(answer)}")
+}
+
+fn lookup(candidates: [Candidate], operands: [Text], options: LookupOptions) {
+  if options.scan {
+    each_group(operands, group => print_answer(group, election.scan(candidates, group)))
+  } else {
+    set = RpSet.new(candidates)
+    each_group(operands, group => print_answer(group, set.lookup(group)))
+  }
 }
 
 fn run(command: Command) {
   match command {
-    :lookup(table, groups) => lookup(load(table.path()), groups)
+    :lookup(table, groups, options) => lookup(load(table.path()), groups, options)
   }
 }
 
@@ -67,6 +78,7 @@ fn main() -> u8 {
   run(command) catch e {
     return match e {
       Failure(failure) => io.report(2, "rp-lookup: {failure.message()}")
+      rp_set.TooManyRanges(_) => io.report(2, "rp-lookup: the table has too many ranges")
       io.Error(reason) => io.report(2, "rp-lookup: {reason}")
     }
   }

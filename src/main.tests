@@ -22,6 +22,7 @@ fn refusal(message: Str) -> CommandResult {
 }
 
 test "lookup answers for its operands, or else for standard input" with scenarios {
+  lookup = each("lookup", "lookup --scan")
   answers = CommandResult {
     stdout: """
       239.1.2.3 10.0.0.1 239.1.0.0/16
@@ -32,11 +33,11 @@ test "lookup answers for its operands, or else for standard input" with scenario
   }
 
   with_tool(() => {
-    expect run_command("lookup rps 239.1.2.3 239.2.0.0 225.0.0.1", input: "ignored") == answers
-    expect run_command("lookup rps", input: "239.1.2.3\n\n# a note\n 239.2.0.0\r\n225.0.0.1")
+    expect run_command("{lookup} rps 239.1.2.3 239.2.0.0 225.0.0.1", input: "ignored") == answers
+    expect run_command("{lookup} rps", input: "239.1.2.3\n\n# a note\n 239.2.0.0\r\n225.0.0.1")
       == answers
-    expect run_command("lookup rps", input: "") == CommandResult {}
-    expect run_command("lookup empty 239.1.2.3") == CommandResult { stdout: "239.1.2.3 none\n" }
+    expect run_command("{lookup} rps", input: "") == CommandResult {}
+    expect run_command("{lookup} empty 239.1.2.3") == CommandResult { stdout: "239.1.2.3 none\n" }
   })
 }
 
