@@ -1,8 +1,11 @@
 // rp-lookup lookup TABLE [GROUP...] [--scan]
+// rp-lookup bench TABLE [--groups N] [--seed N]
 //
-// Exits with 2 for a bad command line or input that's malformed or can't be read.
+// Exits with 1 if the trie and the scan disagree, and with 2 for a bad command line or input that's
+// malformed or can't be read.
 import cli
 import io
+import ./bench
 import ./election { Candidate }
 import ./notation
 import ./ranges { Address }
@@ -13,10 +16,19 @@ import ./rp_set { RpSet }
 type Command =
   // print the RP of each group, or of each line of standard input
   | lookup(table: cli.File, groups: List<Text>, LookupOptions)
+  // check that the trie and the scan agree on random groups, and time them
+  | bench(table: cli.File, BenchOptions)
 
 data LookupOptions {
   scan: Bool,  // use the linear scan in place of the trie
 }
+
+data BenchOptions {
+  groups: GroupCount = 2_000_000,  // how many groups to look up
+  seed: Int = 1,                   // the same seed and table give the same groups
+}
+
+type GroupCount = u32 where it >= 1
 
 Command is cli.Cli
 
@@ -59,9 +71,22 @@ fn lookup(candidates: [Candidate], operands: [Text], options: LookupOptions) {
   }
 }
 
+fn run_bench(candidates: [Candidate], options: BenchOptions) {
+  set = RpSet.new(candidates)
+  groups = bench.draw_groups(candidates, options.groups, options.seed)
+  served = bench.compare(set, candidates, groups)
+  Console.print("candidates:  {candidates.size.with_commas()}")
+  Console.print("groups:      {groups.size.with_commas()}")
+  Console.print("with an RP:  {served.with_commas()}")
+  Console.print("The trie and the scan agree on every group.\n")
+  _ = Stdout.flush()  // The timing can take a while.
+  Console.print(bench.time(set, candidates, groups).trim_end())
+}
+
 fn run(command: Command) {
   match command {
     :lookup(table, groups, options) => lookup(load(table.path()), groups, options)
+    :bench(table, options) => run_bench(load(table.path()), options)
   }
 }
 
@@ -73,10 +98,18 @@ fn Failure.message(self) -> LogLine {
   }
 }
 
+fn disagreement_message(found: bench.Disagreement) -> LogLine {
+  group = notation.address_text(found.group)
+  by_trie = notation.answer_text(found.by_trie)
+  by_scan = notation.answer_text(found.by_scan)
+  "for {group}, the trie answers {by_trie} but the scan answers {by_scan}"
+}
+
 fn main() -> u8 {
   command = cli.read<Command>("rp-lookup") catch e { return cli.report(e) }
   run(command) catch e {
     return match e {
+      bench.Disagreement(found) => io.report(1, "rp-lookup: {disagreement_message(found)}")
       Failure(failure) => io.report(2, "rp-lookup: {failure.message()}")
       rp_set.TooManyRanges(_) => io.report(2, "rp-lookup: the table has too many ranges")
       io.Error(reason) => io.report(2, "rp-lookup: {reason}")

@@ -59,3 +59,25 @@ test "lookup stops at a bad group" with scenarios {
       == CommandResult { ..refusal("line 3 of the input: {advice}"), stdout }
   })
 }
+
+test "bench reports agreement, and a time for each way" with scenarios {
+  with_tool(() => {
+    outcome = run_command("bench empty --groups 1000")
+    expect outcome.exit_code == 0 and outcome.stderr == ""
+    (summary, some(times)) = outcome.stdout.cut_text("\n\n") else panic("a blank line parts them")
+    expect summary == """
+      candidates:  0
+      groups:      1,000
+      with an RP:  0
+      The trie and the scan agree on every group.
+      """
+    expect times.lines()[1].starts_with("scan") and times.lines()[2].starts_with("trie")
+  })
+}
+
+test "bench needs at least one group" with scenarios {
+  with_tool(() => {
+    outcome = run_command("bench rps --groups {each("0", "-1", "4294967296", "many")}")
+    expect outcome.exit_code == 2 and outcome.stdout == "" and outcome.stderr.contains("--groups")
+  })
+}
