@@ -26,3 +26,7 @@ pub fn Range.contains(self, group: Address) -> Bool {
 pub spec fn Range.covers(self, group: Address) -> Bool {
   @first <= group < @first + (1 << (32 - @length))
 }
+
+pub proof fn equal_lengths_dont_overlap(a: Range, b: Range, group: Address) {
+  claim if a.length == b.length and a.covers(group) and b.covers(group) { a == b }
+}
