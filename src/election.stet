@@ -67,6 +67,5 @@ pub proof fn only_its_groups_move(candidates: [Candidate], lost: Candidate, grou
   claim scan(candidates.filter(each => each != lost), group) == scan(candidates, group)
 
   left = candidates.filter(each => each != lost)
-  prove is_elected(scan(candidates, group), left, group)
   one_answer(scan(left, group), scan(candidates, group), left, group)
 }

@@ -73,7 +73,6 @@ fn RpSet.add(edit self, candidate: Candidate) {
       prove is_right_label(label, @leaves, @added, candidate.range.first)
       if label != no_range {
         spec found = @leaves[label - 1]
-        prove @added.has(Candidate { range: found.range, rp: found.four_rps[0] })
         ranges.equal_lengths_dont_overlap(found.range, candidate.range, candidate.range.first)
       }
     }

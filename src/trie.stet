@@ -97,13 +97,14 @@ pub fn Trie.assign(edit self, range: Range, label: Label) {
   span = 1 << (bits_used - range.length)
 
   // The range is aligned, so its slots are all in one node.
-  prove if bits_used > 16 { at % node_size + span <= node_size } by { cases range.length }
+  prove if bits_used > 16 { at % node_size + span <= node_size }
   spec before = @slots
   @slots[at..at + span].fill(i32(label))
   prove every address: Address {
     @label_of(address)
       == if range.covers(address) { label } else { before[position(before, address)] }
   } by {
+    // Each length makes the span a constant, which keeps the proof quick.
     cases range.length
   }
 }
