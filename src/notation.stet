@@ -5,6 +5,8 @@ import addr
 import ./election { Candidate }
 import ./ranges { Address, PrefixLength, Range }
 
+const byte_order_mark = "\u{feff}"
+
 pub table Problem | message: LogLine {
   bad_entry       | "expected a range and an RP, as in 239.1.0.0/16 10.0.0.1"
   bad_range       | "expected an IPv4 range, such as 239.1.0.0/16"
@@ -18,8 +20,9 @@ pub data BadLine { number: Int, problem: Problem }
 
 // One bad line refuses the whole table. A router that skipped it would disagree with the others.
 pub fn parse_table(text: [u8]) -> List<Candidate> {
+  without_mark = text.strip_prefix(byte_order_mark) else text
   var candidates = List<Candidate>()
-  for index, line in text.split('\n').list() {
+  for index, line in without_mark.split('\n').list() {
     entry = content_of(line) else continue
     candidates.push(parse_entry(entry) catch problem {
       fail BadLine { number: index + 1, problem }

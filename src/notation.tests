@@ -5,6 +5,10 @@ test "a table can have comments, blank lines, tabs and CR LF" {
   ]
 }
 
+test "a table can start with a byte-order mark" {
+  expect parse_table("\u{feff}239.0.0.0/8 10.0.0.1") == parse_table("239.0.0.0/8 10.0.0.1")
+}
+
 test "a table can be empty" {
   expect parse_table(each("", "\n", "# nothing yet")).is_empty()
 }
