@@ -6,6 +6,7 @@ import ./trie { Label, Trie }
 const no_range = 0
 
 // A group's label is `no_range`, or n if its most specific range is that of leaves[n - 1].
+// `added` has the candidates that the set was built from.
 pub type RpSet { trie: Trie, leaves: List<Leaf>, added: ProofOnly<List<Candidate>> }
   // Each range has one leaf, with all of that range's RPs and no others.
   claim every j in 0..@leaves.size {
