@@ -10,6 +10,7 @@ import ./election { Candidate }
 import ./notation
 import ./ranges { Address }
 import ./rp_set { RpSet }
+import ./stream
 
 // Finds the rendezvous point (RP) that serves a multicast group. Each line of TABLE is a range and
 // a candidate RP, as in `239.1.0.0/16 10.0.0.1`.
@@ -39,35 +40,42 @@ fn load(table: Path) -> List<Candidate> {
   notation.parse_table(text) catch bad { fail Failure.bad_table(bad) }
 }
 
-// Calls `visit` with each operand, or if there are none, with each line of standard input.
-fn each_group(operands: [Text], visit: fn(Address)) {
+// Prints the answer for each operand, or if there are none, for each line of standard input.
+fn answer_groups(operands: [Text], find: concurrent fn(Address) -> Candidate?) {
   for operand in operands {
-    visit(notation.parse_group(operand) catch _ { fail Failure.bad_operand(operand) })
+    group = notation.parse_group(operand) catch _ { fail Failure.bad_operand(operand) }
+    Console.print(notation.answer_line(group, find(group)))
   }
 
   if not operands.is_empty() { return }
-  var number = 0
-  io.each_stdin_line(line => {
-    number += 1
-    content = notation.content_of(line) else return
-    group = notation.parse_group(content) catch problem {
-      fail Failure.bad_input(notation.BadLine { number, problem })
-    }
-
-    visit(group)
-  })
+  stream.convert_lines(
+    (text, edit output) => answer_lines(text, edit output, find)
+  ) catch notation.BadLine(bad) {
+    fail Failure.bad_input(bad)
+  }
 }
 
-fn print_answer(group: Address, answer: Candidate?) {
-  Console.print("{notation.address_text(group)} {notation.answer_text(answer)}")
+// Adds the answer for each line to `output`, and returns the number of lines.
+fn answer_lines(text: [u8], edit output: List<u8>, find: fn(Address) -> Candidate?) -> Int {
+  lines = text.split_inclusive('\n')
+  for index, line in lines {
+    content = notation.content_of(line) else continue
+    group = notation.parse_group(content) catch problem {
+      fail notation.BadLine { number: index + 1, problem }
+    }
+
+    output.extend("{notation.answer_line(group, find(group))}\n")
+  }
+
+  lines.size
 }
 
 fn lookup(candidates: [Candidate], operands: [Text], options: LookupOptions) {
   if options.scan {
-    each_group(operands, group => print_answer(group, election.scan(candidates, group)))
+    answer_groups(operands, group => election.scan(candidates, group))
   } else {
     set = RpSet.new(candidates)
-    each_group(operands, group => print_answer(group, set.lookup(group)))
+    answer_groups(operands, group => set.lookup(group))
   }
 }
 

@@ -1,5 +1,5 @@
 // These tests run the real main on a simulated machine.
-import server/scenarios { CommandResult, run_command }
+import server/scenarios { CommandResult, becomes_true, run_command, start_command }
 
 const table_text = """
   239.0.0.0/8  10.0.0.9
@@ -57,6 +57,18 @@ test "lookup stops at a bad group" with scenarios {
       == CommandResult { ..refusal("\"239.1\": {advice}"), stdout }
     expect run_command("lookup rps", input: "225.0.0.1\n\nff05::2\n239.1.2.3\n")
       == CommandResult { ..refusal("line 3 of the input: {advice}"), stdout }
+  })
+}
+
+test "lookup answers each line as it arrives, and doesn't wait after a bad one" with scenarios {
+  with_tool(() => {
+    tool = start_command("lookup rps")
+    tool.type_text("225.0.0.1\n225.0")
+    expect becomes_true(1s, () => tool.stdout() == "225.0.0.1 none\n")
+    tool.type_text(".0.2\n")
+    expect becomes_true(1s, () => tool.stdout() == "225.0.0.1 none\n225.0.0.2 none\n")
+    tool.type_text("oops\n")
+    expect tool.wait_for_exit(1s) == 2
   })
 }
 

@@ -5,7 +5,7 @@ import addr
 import ./election { Candidate }
 import ./ranges { Address, PrefixLength, Range }
 
-const byte_order_mark = "\u{feff}"
+pub const byte_order_mark = "\u{feff}"
 
 pub table Problem | message: LogLine {
   bad_entry       | "expected a range and an RP, as in 239.1.0.0/16 10.0.0.1"
@@ -68,4 +68,9 @@ fn range_text(range: Range) -> Text { "{address_text(range.first)}/{range.length
 pub fn answer_text(answer: Candidate?) -> Text {
   winner = answer else return "none"
   "{address_text(winner.rp)} {range_text(winner.range)}"
+}
+
+// Returns what `lookup` prints for a group, without the LF.
+pub fn answer_line(group: Address, answer: Candidate?) -> Text {
+  "{address_text(group)} {answer_text(answer)}"
 }
