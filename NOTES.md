@@ -22,4 +22,3 @@
   since it's probably a slip. So is an address with a leading zero, which some tools read as octal.
 - An empty table is valid, and an entry that's repeated counts once.
 - `lookup` stops at the first bad group, after it has printed the answers before it.
-- The trie holds up to 2,147,483,647 distinct ranges, and a table with more is refused.

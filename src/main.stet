@@ -119,7 +119,6 @@ fn main() -> u8 {
     return match e {
       bench.Disagreement(found) => io.report(1, "rp-lookup: {disagreement_message(found)}")
       Failure(failure) => io.report(2, "rp-lookup: {failure.message()}")
-      rp_set.TooManyRanges(_) => io.report(2, "rp-lookup: the table has too many ranges")
       io.Error(reason) => io.report(2, "rp-lookup: {reason}")
     }
   }

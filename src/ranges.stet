@@ -16,6 +16,9 @@ pub fn Range.around(address: Address, length: PrefixLength) -> Range {
   Range { first: Address(address - address % size_of(length)), length }
 }
 
+// A key that sorts ranges by their first address, and each before the ranges inside it.
+pub fn Range.order(self) -> Int { Int(@first) * 64 + @length }
+
 pub fn Range.contains(self, group: Address) -> Bool {
   claim result == @covers(group)
 

@@ -23,6 +23,11 @@ test "every RP of a range gets its groups, however many there are" {
   expect tied.all(candidate => answers.has(candidate))
 }
 
+test "an entry that's repeated takes no more room" {
+  entry = Candidate { range: Range { first: 0xef01_0200, length: 24 }, rp: 1 }
+  expect RpSet.new(List.filled(100, entry)).quads == RpSet.new([entry]).quads
+}
+
 // Each address is one bit away from `base`, so the ranges nest and tie.
 test "the trie agrees with the scan, in any order" (
   base: Address,
