@@ -5,6 +5,7 @@
 // malformed or can't be read.
 import cli
 import io
+import ./batch { Batch, capacity }
 import ./bench
 import ./election { Candidate }
 import ./notation
@@ -41,7 +42,11 @@ fn load(table: Path) -> List<Candidate> {
 }
 
 // Prints the answer for each operand, or if there are none, for each line of standard input.
-fn answer_groups(operands: [Text], find: concurrent fn(Address) -> Candidate?) {
+fn answer_groups(
+  operands: [Text],
+  find: fn(Address) -> Candidate?,
+  find_batch: concurrent fn(edit Batch),
+) {
   for operand in operands {
     group = notation.parse_group(operand) catch _ { fail Failure.bad_operand(operand) }
     Console.print(notation.answer_line(group, find(group)))
@@ -49,33 +54,54 @@ fn answer_groups(operands: [Text], find: concurrent fn(Address) -> Candidate?) {
 
   if not operands.is_empty() { return }
   stream.convert_lines(
-    (text, edit output) => answer_lines(text, edit output, find)
+    (text, edit output) => answer_lines(text, edit output, find_batch)
   ) catch notation.BadLine(bad) {
     fail Failure.bad_input(bad)
   }
 }
 
 // Adds the answer for each line to `output`, and returns the number of lines.
-fn answer_lines(text: [u8], edit output: List<u8>, find: fn(Address) -> Candidate?) -> Int {
+fn answer_lines(text: [u8], edit output: List<u8>, find: fn(edit Batch)) -> Int {
   lines = text.split_inclusive('\n')
+  var batch = Batch {}
   for index, line in lines {
     content = notation.content_of(line) else continue
-    group = notation.parse_group(content) catch problem {
+    batch.groups[batch.count] = notation.parse_group(content) catch problem {
+      print_batch(edit batch, edit output, find)
       fail notation.BadLine { number: index + 1, problem }
     }
 
-    output.extend("{notation.answer_line(group, find(group))}\n")
+    batch.count += 1
+    if batch.count == capacity { print_batch(edit batch, edit output, find) }
   }
 
+  print_batch(edit batch, edit output, find)
   lines.size
 }
 
-fn lookup(candidates: [Candidate], operands: [Text], options: LookupOptions) {
+fn print_batch(edit batch: Batch, edit output: List<u8>, find: fn(edit Batch)) {
+  find(edit batch)
+  for at in 0..batch.count {
+    output.extend("{notation.answer_line(batch.groups[at], batch.answer(at))}\n")
+  }
+
+  batch.count = 0
+}
+
+fn lookup(take candidates: List<Candidate>, operands: [Text], options: LookupOptions) {
   if options.scan {
-    answer_groups(operands, group => election.scan(candidates, group))
+    answer_groups(
+      operands,
+      group => election.scan(candidates, group),
+      (edit batch) => {
+        for at in 0..batch.count {
+          batch.set_answer(at, election.scan(candidates, batch.groups[at]))
+        }
+      },
+    )
   } else {
     set = RpSet.new(candidates)
-    answer_groups(operands, group => set.lookup(group))
+    answer_groups(operands, group => set.lookup(group), (edit batch) => set.answer(edit batch))
   }
 }
 

@@ -1,41 +1,45 @@
 // A table of candidates, arranged so that a trie finds a group's RP.
+import masks
+import cpu/simd
+import cpu/simd512
+import ./batch { Batch, capacity, no_range }
 import ./election { Candidate }
 import ./ranges { Address, PrefixLength, Range }
 import ./trie { Trie }
 
-const no_range = 0
+// The RPs that tie for a range are kept in fours, or quads, and repeats fill any spare places.
+// Always hashing four is quicker than a loop whose length the processor can't predict.
+//
+// Quad n is `pairs[2 * n]` and the next. A range's quads are in a row, and `is_last` marks the one
+// that ends it. Quad 0 is for the groups that no range contains.
+pub type RpSet { trie: Trie, pairs: List<u64>, is_last: List<Bool> }
 
-// The RPs that tie for a range are kept in one or more quads in a row, and a group's label is where
-// those of its most specific range start. `tags` has an item for each quad.
-pub type RpSet { trie: Trie, quads: List<Quad>, tags: List<Tag> }
-
-// A lookup always hashes four RPs, and repeats fill any spare places. That's quicker than a loop
-// whose length the processor can't predict.
-type Quad = [Address; 4]
-
-// A range's prefix length, plus `has_more` if the next quad is for the same range.
-type Tag = u8
-
+// A group's label is 0 if no range contains it. Otherwise it's the first quad of its most specific
+// range, times `tag_count`, plus a tag. That's the prefix length, plus `has_more` if there's
+// another quad.
 const has_more = 64
+const tag_count = 128
 
 pub fn RpSet.new(take candidates: List<Candidate>) -> RpSet {
   candidates.sort_by_int(candidate => candidate.range.order())
-  var entries = List<trie.Entry>(), quads: List<Quad> = [[0; 4]], tags: List<Tag> = [0]
+  var entries = List<trie.Entry>(), pairs: List<u64> = [0, 0], is_last: List<Bool> = [true]
   var rps = List<Address>()
   for at, candidate in candidates {
     rps.push(candidate.rp)
     if candidates.get(at + 1)?.range == candidate.range { continue }
-    entries.push(trie.Entry { range: candidate.range, label: quads.size })
-    add_quads(edit quads, edit rps)
-    tags.grow_to(quads.size - 1, candidate.range.length + has_more)
-    tags.push(candidate.range.length)
+    first = is_last.size
+    add_quads(edit pairs, edit rps)
+    is_last.grow_to(pairs.size / 2 - 1, false)
+    is_last.push(true)
+    tag = candidate.range.length + if is_last[first] { 0 } else { has_more }
+    entries.push(trie.Entry { range: candidate.range, label: first * tag_count + tag })
     rps.clear()
   }
 
-  RpSet { trie: Trie.new(entries), quads, tags }
+  RpSet { trie: Trie.new(entries), pairs, is_last }
 }
 
-fn add_quads(edit quads: List<Quad>, edit rps: List<Address>) {
+fn add_quads(edit pairs: List<u64>, edit rps: List<Address>) {
   // Repeated entries would slow every lookup, if they took another quad.
   if rps.size > 4 {
     rps.sort()
@@ -44,9 +48,12 @@ fn add_quads(edit quads: List<Quad>, edit rps: List<Address>) {
 
   for part in rps.chunks(4) {
     last = part.size - 1
-    quads.push([part[0], part[min(1, last)], part[min(2, last)], part[last]])
+    pairs.push(pair(part[0], part[min(1, last)]))
+    pairs.push(pair(part[min(2, last)], part[last]))
   }
 }
+
+fn pair(high: Address, low: Address) -> u64 { (u64(high) << 32) | u64(low) }
 
 // Returns the candidate that serves the group.
 pub inline fn RpSet.lookup(self, group: Address) -> Candidate? {
@@ -56,20 +63,71 @@ pub inline fn RpSet.lookup(self, group: Address) -> Candidate? {
   claim terminates
 
   label = @trie.label(group)
-  if label == no_range { return none }
-  range = Range.around(group, PrefixLength(@tags[label] % has_more))
-  Candidate { range, rp: Address.wrap(@best_score(group, label)) }
+  if label == 0 { return none }
+  range = Range.around(group, PrefixLength(label % has_more))
+  Candidate { range, rp: @best_rp(group, label / tag_count) }
 }
 
-// Returns the highest score in this quad, and in the rest of its range's.
-inline fn RpSet.best_score(self, group: Address, first: Int) -> u64 {
-  var best: u64 = 0
-  for at in first..@quads.size {
-    for rp in @quads[at] { best = max(best, score(group, rp)) }
-    if @tags[at] < has_more { break }
+// Gives each group of the batch the answer that `lookup` would.
+pub simd fn RpSet.answer(self, edit batch: Batch) {
+  tested claim every at in 0..batch.count { batch.answer(at) == @lookup(batch.groups[at]) }
+  claim never allocates
+  claim never frees
+  claim terminates
+
+  simd512.enable()
+  simd.enable_gathers()
+  var labels = [u64(0); capacity]
+  @trie.label_each(batch.groups, batch.count, edit labels)
+
+  // Fetching the RPs has a loop to itself, so that many cache misses can be under way at once.
+  var firsts = [u64(0); capacity], seconds = [u64(0); capacity]
+  pairs = @pairs[..]
+  for row in 0..batch.count.ceil_div(8) {
+    at = row * 8
+    var positions = [u64(0); 8], first = [u64(0); 8], second = [u64(0); 8]
+    for k in 0..8 { positions[k] = labels[at + k] / tag_count * 2 }
+    for k in 0..8 { first[k] = pairs[Int(positions[k])] }
+    for k in 0..8 { second[k] = pairs[Int(positions[k] + 1)] }
+    for k in 0..8 { (firsts[at + k], seconds[at + k]) = (first[k], second[k]) }
+    for k in 0..8 {
+      label = labels[at + k]
+      batch.lengths[at + k] = u8(if label == 0 { no_range } else { label % tag_count })
+    }
   }
 
-  best
+  for at in 0..batch.count {
+    batch.rps[at] = Address.wrap(best_score(batch.groups[at], firsts[at], seconds[at]))
+  }
+
+  // The few ranges that have more than four RPs are finished one group at a time.
+  for start in 0..batch.count by 64 {
+    var crowded = masks.bitmask_x64(k => batch.lengths[start + k] >= has_more)
+    while crowded != 0 {
+      at = start + masks.first_set_bit(crowded)
+      crowded = masks.clear_first_set_bit(crowded)
+      batch.lengths[at] -= has_more
+      batch.rps[at] = @best_rp(batch.groups[at], Int(labels[at] / tag_count))
+    }
+  }
+}
+
+// Returns the winner among this quad and the rest of its range's.
+inline fn RpSet.best_rp(self, group: Address, first: Int) -> Address {
+  var best: u64 = 0
+  for at in first..@is_last.size {
+    best = max(best, best_score(group, @pairs[2 * at], @pairs[2 * at + 1]))
+    if @is_last[at] { break }
+  }
+
+  Address.wrap(best)
+}
+
+inline fn best_score(group: Address, first: u64, second: u64) -> u64 {
+  max(
+    max(score(group, Address(first >> 32)), score(group, Address.wrap(first))),
+    max(score(group, Address(second >> 32)), score(group, Address.wrap(second))),
+  )
 }
 
 // Puts the hash above the address, so that one comparison applies both tie-breaks.

@@ -1,6 +1,12 @@
 import random
 import ./ranges { PrefixLength }
 
+fn in_a_batch(set: RpSet, groups: [Address]) -> List<Candidate?> {
+  var batch = Batch.of(groups)
+  set.answer(edit batch)
+  List.filled_by(groups.size, at => batch.answer(at))
+}
+
 test "an empty table serves no group" (group: Address) {
   expect RpSet.new([]).lookup(group) is none
 }
@@ -20,12 +26,13 @@ test "every RP of a range gets its groups, however many there are" {
   groups = List.filled_by(256, i => Address(range.first + i))
   answers = groups.map(group => set.lookup(group))
   expect answers == groups.map(group => election.scan(tied, group))
+  expect in_a_batch(set, groups) == answers
   expect tied.all(candidate => answers.has(candidate))
 }
 
 test "an entry that's repeated takes no more room" {
   entry = Candidate { range: Range { first: 0xef01_0200, length: 24 }, rp: 1 }
-  expect RpSet.new(List.filled(100, entry)).quads == RpSet.new([entry]).quads
+  expect RpSet.new(List.filled(100, entry)).pairs == RpSet.new([entry]).pairs
 }
 
 // Each address is one bit away from `base`, so the ranges nest and tie.
@@ -42,5 +49,7 @@ test "the trie agrees with the scan, in any order" (
   var shuffled = copy candidates, rng = random.new(seed)
   rng.shuffle(edit shuffled)
   set = RpSet.new(shuffled)
-  for group in nearby { expect set.lookup(group) == election.scan(candidates, group) }
+  expected = nearby.map(group => election.scan(candidates, group))
+  expect nearby.map(group => set.lookup(group)) == expected
+  expect in_a_batch(set, nearby) == expected
 }

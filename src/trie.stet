@@ -4,6 +4,9 @@
 // range's label is copied into every slot that the range spans, so a search never backtracks. A
 // node stores each run of equal children just once, which keeps a large table in the cache.
 import masks
+import cpu/simd
+import cpu/simd512
+import ./batch { capacity, Count }
 import ./ranges { Address, Range }
 
 const root_bits = 17
@@ -76,17 +79,61 @@ fn add_node(edit level: List<Slot>, children: [Slot; node_size]) -> Slot {
 }
 
 pub inline fn Trie.label(self, address: Address) -> Int {
-  top = @root[address >> (32 - root_bits)]
-  upper = follow(top, @levels[0], address >> (2 * node_bits))
-  lower = follow(upper, @levels[1], address >> node_bits)
-  Int(follow(lower, @levels[2], address) / 2)
+  var slot = @root[address >> (32 - root_bits)]
+  for depth in 0..3 {
+    if not is_node(slot) { break }
+    slot = @levels[depth][Int(child_position(slot, depth, address))]
+  }
+
+  Int(slot / 2)
 }
 
-// Returns the node's child for the last five of the bits, or the slot itself if it's a label. A
-// mask makes the choice, as the processor can't predict how deep a search will go.
-inline fn follow(slot: Slot, level: [Slot], bits: u32) -> Slot {
-  node_mask = 0 -% (slot & 1)
-  runs_so_far = (u32.wrap(slot) <<% Int(~bits % node_size)).count_ones()
-  child = level[Int(((slot >> 32) + u64(runs_so_far)) & node_mask)]
-  child | (slot & ~node_mask)
+// Finds the labels of the first `count` addresses, rounded up to a multiple of 8. It takes them all
+// down one level at a time, so no read waits for another, and nothing depends on a branch.
+pub simd fn Trie.label_each(
+  self,
+  addresses: [Address; capacity],
+  count: Count,
+  edit labels: [u64; capacity],
+) {
+  tested claim every at in 0..count.round_up(8) { labels[at] == @label(addresses[at]) }
+
+  simd512.enable()
+  simd.enable_gathers()
+  for row in 0..count.ceil_div(8) {
+    at = row * 8
+    var slots = [Slot(0); 8]
+    for k in 0..8 { slots[k] = @root[addresses[at + k] >> (32 - root_bits)] }
+    for k in 0..8 { labels[at + k] = slots[k] }
+  }
+
+  for depth in 0..3 {
+    level = @levels[depth][..]
+    for row in 0..count.ceil_div(8) {
+      at = row * 8
+      var slots = [Slot(0); 8], positions = [u64(0); 8], children = [Slot(0); 8]
+      for k in 0..8 {
+        slots[k] = labels[at + k]
+        position = child_position(slots[k], depth, addresses[at + k])
+        positions[k] = if is_node(slots[k]) { position } else { 0 }
+      }
+
+      for k in 0..8 { children[k] = level[Int(positions[k])] }
+      for k in 0..8 {
+        labels[at + k] = if is_node(slots[k]) { children[k] } else { slots[k] }
+      }
+    }
+  }
+
+  for at in 0..count.round_up(8) { labels[at] /= 2 }
+}
+
+inline fn is_node(slot: Slot) -> Bool { (slot & 1) != 0 }
+
+// Counts the runs that start at or before the address's child, by shifting out the later ones.
+inline fn child_position(node: Slot, depth: Int, address: Address) -> u64 {
+  require 0 <= depth < 3
+
+  children_after = ~(u64(address) >> ((2 - depth) * node_bits)) % node_size
+  (node >> 32) + u64((node <<% Int(32 + children_after)).count_ones())
 }

@@ -1,0 +1,42 @@
+// Groups are answered a few hundred at a time. Each step is then a short loop that can use vector
+// instructions, and whose reads of memory overlap.
+import ./election { Candidate }
+import ./ranges { Address, PrefixLength, Range }
+
+pub const capacity = 256
+
+pub type Count = Int where 0 <= it <= capacity
+
+// The length of a group's winning range, if it has none.
+pub const no_range = 33
+
+// The first `count` of the groups, and once they're answered, each one's RP and the length of the
+// range that it was chosen for.
+pub data Batch {
+  count: Count = 0,
+  groups: [Address; capacity] = [0; capacity],
+  rps: [Address; capacity] = [0; capacity],
+  lengths: [u8; capacity] = [0; capacity],
+}
+
+pub fn Batch.of(groups: [Address]) -> Batch {
+  require groups.size <= capacity
+
+  var batch = Batch { count: groups.size }
+  batch.groups[..groups.size].copy_from(groups)
+  batch
+}
+
+pub fn Batch.answer(self, at: Size) -> Candidate? {
+  require at < @count
+
+  if @lengths[at] == no_range { return none }
+  Candidate { range: Range.around(@groups[at], PrefixLength(@lengths[at])), rp: @rps[at] }
+}
+
+pub fn Batch.set_answer(edit self, at: Size, answer: Candidate?) {
+  require at < @count
+
+  @lengths[at] = answer?.range.length else no_range
+  @rps[at] = answer?.rp else 0
+}
