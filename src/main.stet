@@ -5,7 +5,8 @@
 // malformed or can't be read.
 import cli
 import io
-import ./batch { Batch, capacity }
+import ./answers
+import ./batch { Batch }
 import ./bench
 import ./election { Candidate }
 import ./notation
@@ -54,38 +55,10 @@ fn answer_groups(
 
   if not operands.is_empty() { return }
   stream.convert_lines(
-    (text, edit output) => answer_lines(text, edit output, find_batch)
+    (text, edit output) => answers.answer_lines(text, edit output, find_batch)
   ) catch notation.BadLine(bad) {
     fail Failure.bad_input(bad)
   }
-}
-
-// Adds the answer for each line to `output`, and returns the number of lines.
-fn answer_lines(text: [u8], edit output: List<u8>, find: fn(edit Batch)) -> Int {
-  lines = text.split_inclusive('\n')
-  var batch = Batch {}
-  for index, line in lines {
-    content = notation.content_of(line) else continue
-    batch.groups[batch.count] = notation.parse_group(content) catch problem {
-      print_batch(edit batch, edit output, find)
-      fail notation.BadLine { number: index + 1, problem }
-    }
-
-    batch.count += 1
-    if batch.count == capacity { print_batch(edit batch, edit output, find) }
-  }
-
-  print_batch(edit batch, edit output, find)
-  lines.size
-}
-
-fn print_batch(edit batch: Batch, edit output: List<u8>, find: fn(edit Batch)) {
-  find(edit batch)
-  for at in 0..batch.count {
-    output.extend("{notation.answer_line(batch.groups[at], batch.answer(at))}\n")
-  }
-
-  batch.count = 0
 }
 
 fn lookup(take candidates: List<Candidate>, operands: [Text], options: LookupOptions) {

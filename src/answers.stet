@@ -1,0 +1,51 @@
+// Turns lines of groups into lines of answers.
+import ./batch { Batch }
+import ./lines { Lines, Rows }
+import ./notation { BadLine }
+
+// Adds the answer for each line of the text to `output`, as far as the first bad one, and returns
+// the number of lines. The text ends with LF, and `find` answers a batch.
+pub fn answer_lines(text: [u8], edit output: List<u8>, find: fn(edit Batch)) -> Int {
+  var lines = Lines.new(), rows = Rows {}, batch = Batch {}, lines_before = 0
+  while lines.advance(text) {
+    bad = read_groups(text, lines, edit rows, edit batch)
+    find(edit batch)
+    for at in 0..batch.count {
+      output.extend("{notation.answer_line(batch.groups[at], batch.answer(at))}\n")
+    }
+
+    if bad is some(line) { fail BadLine { ..line, number: lines_before + line.number } }
+    lines_before += lines.count
+  }
+
+  lines_before
+}
+
+// Puts the lines' groups in the batch, and their text in the rows. It stops at a bad line, and
+// returns that.
+fn read_groups(text: [u8], lines: Lines, edit rows: Rows, edit batch: Batch) -> BadLine? {
+  for line in 0..lines.count { rows.set(line, text, lines.start(line)) }
+  rows.parse(lines.count, '\n', edit batch.groups)
+  batch.count = rows.widths[..lines.count].find_or_end(0)
+
+  // From the first line that's more than an address, the groups may have to close up.
+  for line in batch.count..lines.count {
+    var start = lines.start(line), width = rows.widths[line], group = batch.groups[line]
+    var source = text
+    if width == 0 {
+      content = notation.content_of(lines.get(text, line)) else continue
+      group = notation.parse_group(content) catch problem {
+        return BadLine { number: line + 1, problem }
+      }
+
+      (source, start, width) = (content, 0, u8(content.size))
+    }
+
+    rows.set(batch.count, source, start)
+    rows.widths[batch.count] = width
+    batch.groups[batch.count] = group
+    batch.count += 1
+  }
+
+  none
+}

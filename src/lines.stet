@@ -1,0 +1,136 @@
+// Finds a batch of lines, and reads an address from each, with vector instructions.
+//
+// This is a shortcut for text that's written in the usual way. It accepts nothing that
+// notation.stet wouldn't, and the caller passes whatever it refuses to that.
+import masks
+import cpu/simd512
+import ./batch { Count, capacity }
+import ./ranges { Address }
+
+// The longest address has 15 bytes, so a row has room for one and the byte after it.
+pub const row_size = 16
+
+// Line n runs from `starts[n]` to `starts[n + 1]`. The search may note up to 64 more than it needs.
+pub type Lines { pub readonly count: Count = 0, starts: [Size; capacity + 65] = [0; capacity + 65] }
+
+// For each line, some text that should start with an address, and once it's parsed, how many bytes
+// that has. The width is 0 if it was refused.
+pub data Rows {
+  text: [u8; capacity * row_size] = [0; capacity * row_size],
+  widths: [u8; capacity] = [0; capacity],
+}
+
+pub fn Lines.new() -> Lines { Lines {} }
+
+pub inline fn Lines.start(self, line: Count) -> Size { @starts[line] }
+
+// Returns a line with its LF.
+pub fn Lines.get(self, text: [u8], line: Size) -> [u8] { text[@starts[line]..@starts[line + 1]] }
+
+// Moves on to the text's next lines, and returns false if there are no more that end with LF.
+pub simd fn Lines.advance(edit self, text: [u8]) -> Bool {
+  simd512.enable()
+  var at = @starts[@count], found: Size = 0
+  @starts[0] = at
+  while found < capacity and at + 64 <= text.size {
+    var ends = masks.bitmask_x64(k => text[at + k] == '\n')
+    var next = found + 1
+    found += ends.count_ones()
+
+    // Most blocks of addresses have four or five lines. Always noting five avoids a branch that the
+    // processor couldn't predict, and a wrong one is overwritten later.
+    for _ in 0..5 {
+      @starts[next] = at + 1 + masks.first_set_bit(ends)
+      (ends, next) = (masks.clear_first_set_bit(ends), next + 1)
+    }
+
+    while ends != 0 {
+      @starts[next] = at + 1 + masks.first_set_bit(ends)
+      (ends, next) = (masks.clear_first_set_bit(ends), next + 1)
+    }
+
+    at += 64
+  }
+
+  while found < capacity and at < text.size {
+    at += 1
+    @starts[found + 1] = at
+    found += Int(text[at - 1] == '\n')
+  }
+
+  @count = min(found, capacity)
+  found > 0
+}
+
+// Fills a row with the text from `start` on. If that's too short, it ends the row with a zero.
+pub inline fn Rows.set(edit self, row: Size, text: [u8], start: Size) {
+  edit into = @text[row * row_size..][..row_size]
+  if start + row_size <= text.size {
+    into.copy_from(text[start..start + row_size])
+  } else {
+    into.fill(0)
+    into[..text.size - start].copy_from(text[start..])
+  }
+}
+
+// Reads the address in each of the first `count` rows, and refuses it unless `ending` follows.
+pub simd fn Rows.parse(edit self, count: Count, ending: u8, edit addresses: [Address; capacity]) {
+  simd512.enable()
+  for block in 0..count.ceil_div(16) {
+    at = block * 16
+
+    // A lane holds a row in four words, and shifts each octet out of them as it's read.
+    var words = [[u32(0); 16]; 4], address = [u32(0); 16], bits = [u32(0); 16]
+    var faults = [u32(0); 16]
+    for k in 0..16 {
+      words[0][k] = @text.load_le32((at + k) * row_size)
+      words[1][k] = @text.load_le32((at + k) * row_size + 4)
+      words[2][k] = @text.load_le32((at + k) * row_size + 8)
+      words[3][k] = @text.load_le32((at + k) * row_size + 12)
+    }
+
+    for place in 0..4 {
+      for k in 0..16 {
+        octet = first_octet(words[0][k], if place < 3 { '.' } else { ending })
+        address[k] = (address[k] <<% 8) | octet.value
+        bits[k] = bits[k] +% (32 - octet.spare_bits)
+        faults[k] |= octet.faults
+        words[0][k] = shifted(words[0][k], words[1][k], octet.spare_bits)
+        words[1][k] = shifted(words[1][k], words[2][k], octet.spare_bits)
+        words[2][k] = shifted(words[2][k], words[3][k], octet.spare_bits)
+      }
+    }
+
+    for k in 0..16 {
+      addresses[at + k] = address[k]
+      @widths[at + k] = u8.wrap(if faults[k] == 0 { (bits[k] / 8) -% 1 } else { 0 })
+    }
+  }
+}
+
+type SpareBits = u32 where it <= 16
+
+// `spare_bits` is how much of the word comes after the octet and its ending. `faults` is 0 if the
+// word starts with a number up to 255 that has no leading zero, and then the ending.
+data Octet { value: u32, spare_bits: SpareBits, faults: u32 }
+
+inline fn first_octet(word: u32, ending: u8) -> Octet {
+  // This turns digits into their values. Bit 4 is then set in each of the endings.
+  bytes = word ^ 0x3030_3030
+  has_one_digit = (bytes & 0x1000) != 0
+  spare_bits: SpareBits = if has_one_digit { 16 } else if (bytes & 0x10_0000) != 0 { 8 } else { 0 }
+
+  // From the lowest byte up, this has the hundreds, the tens, the ones and the ending.
+  aligned = bytes <<% Int(spare_bits)
+  value = (((aligned & 0x0f_000f) *% 0x64_0001) >> 16) +% ((aligned >> 8) & 15) *% 10
+
+  // Adding 6 carries out of a digit that's over 9.
+  misspelled = ((aligned | (aligned +% 0x06_0606)) & 0xfff0_f0f0) ^ (u32(ending ^ 0x30) << 24)
+  leading_zero: u32 = if has_one_digit | ((bytes & 0xff) != 0) { 0 } else { 1 }
+  Octet { value, spare_bits, faults: misspelled | leading_zero | (value >> 8) }
+}
+
+// Returns the spare bits of `low`, with the start of `high` after them.
+inline fn shifted(low: u32, high: u32, spare_bits: SpareBits) -> u32 {
+  ((low >> 16) >> Int(16 - spare_bits)) | (high <<% Int(spare_bits))
+}
