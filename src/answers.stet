@@ -2,18 +2,18 @@
 import ./batch { Batch }
 import ./lines { Lines, Rows }
 import ./notation { BadLine }
+import ./printer { Printer }
+import ./stream { Output }
 
 // Adds the answer for each line of the text to `output`, as far as the first bad one, and returns
 // the number of lines. The text ends with LF, and `find` answers a batch.
-pub fn answer_lines(text: [u8], edit output: List<u8>, find: fn(edit Batch)) -> Int {
-  var lines = Lines.new(), rows = Rows {}, batch = Batch {}, lines_before = 0
+pub fn answer_lines(text: [u8], edit output: Output, find: fn(edit Batch)) -> Int {
+  var lines = Lines.new(), rows = Rows {}, batch = Batch {}, printer = Printer.new()
+  var lines_before = 0
   while lines.advance(text) {
     bad = read_groups(text, lines, edit rows, edit batch)
     find(edit batch)
-    for at in 0..batch.count {
-      output.extend("{notation.answer_line(batch.groups[at], batch.answer(at))}\n")
-    }
-
+    printer.print(batch, rows, edit output)
     if bad is some(line) { fail BadLine { ..line, number: lines_before + line.number } }
     lines_before += lines.count
   }
@@ -26,10 +26,12 @@ pub fn answer_lines(text: [u8], edit output: List<u8>, find: fn(edit Batch)) -> 
 fn read_groups(text: [u8], lines: Lines, edit rows: Rows, edit batch: Batch) -> BadLine? {
   for line in 0..lines.count { rows.set(line, text, lines.start(line)) }
   rows.parse(lines.count, '\n', edit batch.groups)
-  batch.count = rows.widths[..lines.count].find_or_end(0)
+  batch.count = lines.count
+  if not rows.has_refused(lines.count) { return none }
 
-  // From the first line that's more than an address, the groups may have to close up.
-  for line in batch.count..lines.count {
+  // A line that has no group leaves a gap, so the later ones move up.
+  batch.count = 0
+  for line in 0..lines.count {
     var start = lines.start(line), width = rows.widths[line], group = batch.groups[line]
     var source = text
     if width == 0 {

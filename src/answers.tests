@@ -28,12 +28,12 @@ fn plain_answer_lines(text: [u8], edit output: List<u8>) -> Int {
 }
 
 fn expect_plain_answers(text: Str) {
-  var output = List<u8>(), expected = List<u8>()
+  var output = Output.new(), expected = List<u8>()
   outcome = (answer_lines(text, edit output, find_made_up), true) catch bad { (bad.number, false) }
   expect outcome
     == ((plain_answer_lines(text, edit expected), true) catch bad { (bad.number, false) })
 
-  expect output.utf8_lossy() == expected.utf8_lossy()
+  expect output.bytes().utf8_lossy() == expected.utf8_lossy()
 }
 
 fn any_address() -> Text {

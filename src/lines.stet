@@ -10,6 +10,8 @@ import ./ranges { Address }
 // The longest address has 15 bytes, so a row has room for one and the byte after it.
 pub const row_size = 16
 
+pub type Width = u8 where it <= row_size
+
 // Line n runs from `starts[n]` to `starts[n + 1]`. The search may note up to 64 more than it needs.
 pub type Lines { pub readonly count: Count = 0, starts: [Size; capacity + 65] = [0; capacity + 65] }
 
@@ -17,7 +19,7 @@ pub type Lines { pub readonly count: Count = 0, starts: [Size; capacity + 65] = 
 // that has. The width is 0 if it was refused.
 pub data Rows {
   text: [u8; capacity * row_size] = [0; capacity * row_size],
-  widths: [u8; capacity] = [0; capacity],
+  widths: [Width; capacity] = [0; capacity],
 }
 
 pub fn Lines.new() -> Lines { Lines {} }
@@ -103,9 +105,16 @@ pub simd fn Rows.parse(edit self, count: Count, ending: u8, edit addresses: [Add
 
     for k in 0..16 {
       addresses[at + k] = address[k]
-      @widths[at + k] = u8.wrap(if faults[k] == 0 { (bits[k] / 8) -% 1 } else { 0 })
+      @widths[at + k] = Width(if faults[k] == 0 { (bits[k] / 8) -% 1 } else { 0 })
     }
   }
+}
+
+// Returns whether any of the first `count` rows was refused.
+pub simd fn Rows.has_refused(self, count: Count) -> Bool {
+  var narrowest: u8 = row_size
+  for row in 0..count { narrowest = min(narrowest, @widths[row]) }
+  narrowest == 0
 }
 
 type SpareBits = u32 where it <= 16

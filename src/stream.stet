@@ -12,7 +12,22 @@ const usual_block_size = 256 << 10
 const max_cores = 8
 
 // `text` starts with `size` bytes of whole lines, and `output` has what they were turned into.
-type Block { text: List<u8> = [], size: Size = 0, output: List<u8> = [] }
+type Block { text: List<u8> = [], size: Size = 0, output: Output = Output {} }
+
+// Bytes to print, which can be written in place. The list keeps its length from block to block, so
+// that it needn't be cleared again.
+pub type Output { buffer: List<u8> = [], size: Size = 0 } where size <= buffer.size
+
+pub fn Output.new() -> Output { Output {} }
+
+pub fn Output.bytes(self) -> [u8] { @buffer[..@size] }
+
+// Calls `write` with this much room after the bytes so far, and keeps as many as it returns.
+pub inline fn Output.add(edit self, room: Size, write: fn(edit [u8]) -> Size) {
+  @buffer.grow_to(@size + room, 0)
+  written = write(edit @buffer[@size..@size + room])
+  @size += written
+}
 
 // The same few blocks go round and round, which bounds the memory and keeps it in the cache.
 locked port Spares = SpareBlocks { take_one, give_back }
@@ -39,11 +54,11 @@ type Input {
 type Outcome = lines(Int) | stopped(BadLine)
 
 // Calls `convert` with runs of whole lines, each of which ends with LF, and prints what it adds to
-// its list, in order. It returns how many lines it was given. If it fails, what it has added is the
-// last that's printed, and this fails with the line's number in the whole input.
+// the output, in order. It returns how many lines it was given. If it fails, what it has added is
+// the last that's printed, and this fails with the line's number in the whole input.
 pub fn convert_lines(
   block_size: Size = usual_block_size,
-  convert: concurrent fn([u8], edit List<u8>) -> Int fails BadLine,
+  convert: concurrent fn([u8], edit Output) -> Int fails BadLine,
 ) {
   require block_size > 0
 
@@ -76,12 +91,12 @@ pub fn convert_lines(
 }
 
 fn print(take block: Block) {
-  Stdout.write(block.output)
+  Stdout.write(block.output.bytes())
 
   // Another core may already be waiting for input, from someone who is waiting for this. If output
   // is lost, the runtime reports that as the program ends.
   _ = Stdout.flush()
-  block.output.clear()
+  block.output.size = 0
   Spares.give_back(block)
 }
 

@@ -4,12 +4,15 @@ import system { FakeStdin, FakeStdout }
 with Stdin = FakeStdin.new([]), Stdout, Console = FakeStdout.new()
 
 // Copies lines as far as the first that starts with `!`.
-fn copy_lines(text: [u8], edit output: List<u8>) -> Int {
+fn copy_lines(text: [u8], edit output: Output) -> Int {
   lines = text.split_inclusive('\n')
   for index, line in lines {
     expect line.ends_with("\n")
     if line.starts_with("!") { fail BadLine { number: index + 1, problem: :bad_group } }
-    output.extend(line)
+    output.add(line.size + 3, (edit room) => {
+      room[..line.size].copy_from(line)
+      line.size
+    })
   }
 
   lines.size

@@ -1,0 +1,145 @@
+// Writes a batch's answers just as notation.answer_line would, but with no branches.
+//
+// Vector code works out three digits for every octet. One shuffle for each address then drops the
+// leading zeros, and puts in the dots.
+import cpu/simd512
+import ./batch { Batch, capacity, no_range }
+import ./lines { Rows, Width, row_size }
+import ./ranges { Address }
+import ./stream { Output }
+
+// A line has at most 51 bytes, and whole rows are stored even where less is needed.
+const line_room = 64
+
+// This is scratch space, which is kept to save clearing it for every batch.
+pub type Printer {
+  firsts: [Address; capacity] = [0; capacity],
+  rp_digits: Digits = Digits {},
+  first_digits: Digits = Digits {},
+}
+
+// An address's row has four words: the hundreds of its octets, their tens, their ones, and the
+// separators. The last octet is in each word's first byte.
+type Digits {
+  rows: [u8; capacity * row_size] = [0; capacity * row_size],
+  shapes: [Shape; capacity] = [0; capacity],
+}
+
+// Two bits for each octet, with the last lowest, that say how many digits it has after its first.
+type Shape = u8
+
+// The shape of an address that isn't printed.
+const absent: Shape = 0xff
+
+const space_at = 12
+const dot_at = 13
+
+// For each shape, where in a row each byte of the text comes from. The text starts with a space.
+fn sources_of(shape: Int) -> List<u8> {
+  var sources = List<u8>()
+  if shape == absent { return sources }
+  for octet in reverse 0..4 {
+    sources.push(if octet == 3 { space_at } else { dot_at })
+    extra_digits = min((shape >> (2 * octet)) & 3, 2)
+    for word in 2 - extra_digits..3 { sources.push(u8(4 * word + octet)) }
+  }
+
+  sources
+}
+
+const shuffles: List<[u8; row_size]> = List.filled_by(256, shape => padded(sources_of(shape)))
+const widths: List<Width> = List.filled_by(256, shape => Width(sources_of(shape).size))
+
+// The end of a line for each prefix length, and for `no_range`. Its width is in the last byte.
+const endings: List<u64> = List.filled_by(no_range + 1, length => {
+  text = if length == no_range { " none\n" } else { "/{length}\n" }
+  text.bytes.load_le64_padded() | (u64(text.size) << 56)
+})
+
+fn padded(bytes: [u8]) -> [u8; row_size] {
+  var row = [u8(0); row_size]
+  row[..bytes.size].copy_from(bytes)
+  row
+}
+
+pub fn Printer.new() -> Printer { Printer {} }
+
+// Adds a line to `output` for each group of the batch, whose own text is in `groups`.
+pub simd fn Printer.print(edit self, batch: Batch, groups: Rows, edit output: Output) {
+  simd512.enable()
+  for at in 0..batch.count {
+    host_bits = u32(0xffff_ffff) >> Int(min(batch.lengths[at], 31))
+    @firsts[at] = batch.groups[at] & if batch.lengths[at] >= 32 { 0xffff_ffff } else { ~host_bits }
+  }
+
+  @rp_digits.set(batch.rps, batch)
+  @first_digits.set(@firsts, batch)
+  output.add(batch.count * line_room, (edit room) => {
+    var size: Size = 0
+    for at in 0..batch.count {
+      edit line = room[size..size + line_room]
+      line[..row_size].copy_from(groups.text[at * row_size..][..row_size])
+      rp_at = Int(groups.widths[at])
+      range_at = rp_at + @rp_digits.write(at, edit line[rp_at..rp_at + row_size])
+      ending_at = range_at + @first_digits.write(at, edit line[range_at..range_at + row_size])
+      ending = endings[batch.lengths[at]]
+      line.store_le64(ending_at, ending)
+      size += ending_at + Int(ending >> 56)
+    }
+
+    size
+  })
+}
+
+inline fn Digits.set(edit self, addresses: [Address; capacity], batch: Batch) {
+  for block in 0..batch.count.ceil_div(16) {
+    at = block * 16
+    var hundreds = [u32(0); 16], tens = [u32(0); 16], ones = [u32(0); 16], shapes = [u32(0); 16]
+    for k in 0..16 {
+      address = addresses[at + k]
+      by_10 = divide_octets(address, 205, 11)
+      by_100 = divide_octets(address, 41, 12)
+      hundreds[k] = by_100 | 0x3030_3030
+      tens[k] = (by_10 -% by_100 *% 10) | 0x3030_3030
+      ones[k] = (address -% by_10 *% 10) | 0x3030_3030
+
+      // The product brings each byte's low two bits together at the top.
+      shapes[k] = ((nonzero_bytes(by_10) +% nonzero_bytes(by_100)) *% 0x0104_1040) >> 24
+    }
+
+    for k in 0..16 {
+      @rows.store_le32((at + k) * row_size, hundreds[k])
+      @rows.store_le32((at + k) * row_size + 4, tens[k])
+      @rows.store_le32((at + k) * row_size + 8, ones[k])
+      @rows.store_le32((at + k) * row_size + space_at, (u32('.') << 8) | u32(' '))
+    }
+
+    for k in 0..16 {
+      @shapes[at + k] = if batch.lengths[at + k] == no_range { absent } else { u8.wrap(shapes[k]) }
+    }
+  }
+}
+
+// Multiplies each octet by `factor` / 2^`shift`, which is exact enough to divide it by 10 or 100.
+inline fn divide_octets(address: Address, factor: u32, shift: Int) -> u32 {
+  mask = (u32(0xffff) >> shift) * 0x1_0001
+  even = (((address & 0x00ff_00ff) *% factor) >> shift) & mask
+  odd = ((((address >> 8) & 0x00ff_00ff) *% factor) >> shift) & mask
+  even | (odd <<% 8)
+}
+
+// Turns each byte that isn't 0 into 1. None may be over 128.
+inline fn nonzero_bytes(bytes: u32) -> u32 { ((bytes +% 0x7f7f_7f7f) >> 7) & 0x0101_0101 }
+
+// Writes a space and an address, and returns their width.
+inline fn Digits.write(self, at: Size, edit into: [u8]) -> Width {
+  require into.size == row_size
+
+  shape = @shapes[at]
+  var digits = [u8(0); row_size], sources = [u8(0); row_size], text = [u8(0); row_size]
+  for k in 0..row_size { digits[k] = @rows[at * row_size + k] }
+  for k in 0..row_size { sources[k] = shuffles[shape][k] }
+  for k in 0..row_size { text[k] = digits[sources[k] % row_size] }
+  for k in 0..row_size { into[k] = text[k] }
+  widths[shape]
+}
