@@ -7,10 +7,10 @@ import cli
 import io
 import ./answers
 import ./batch { Batch }
+import ./batch_scan
 import ./bench
 import ./election { Candidate }
 import ./notation
-import ./ranges { Address }
 import ./rp_set { RpSet }
 import ./stream
 
@@ -43,38 +43,28 @@ fn load(table: Path) -> List<Candidate> {
 }
 
 // Prints the answer for each operand, or if there are none, for each line of standard input.
-fn answer_groups(
-  operands: [Text],
-  find: fn(Address) -> Candidate?,
-  find_batch: concurrent fn(edit Batch),
-) {
+fn answer_groups(operands: [Text], find: concurrent fn(edit Batch)) {
   for operand in operands {
     group = notation.parse_group(operand) catch _ { fail Failure.bad_operand(operand) }
-    Console.print(notation.answer_line(group, find(group)))
+    var batch = Batch.of([group])
+    find(edit batch)
+    Console.print(notation.answer_line(group, batch.answer(0)))
   }
 
   if not operands.is_empty() { return }
-  stream.convert_lines(
-    (text, edit output) => answers.answer_lines(text, edit output, find_batch)
-  ) catch notation.BadLine(bad) {
+  stream.convert_lines((text, edit output) => {
+    answers.answer_lines(text, edit output, find)
+  }) catch notation.BadLine(bad) {
     fail Failure.bad_input(bad)
   }
 }
 
 fn lookup(take candidates: List<Candidate>, operands: [Text], options: LookupOptions) {
   if options.scan {
-    answer_groups(
-      operands,
-      group => election.scan(candidates, group),
-      (edit batch) => {
-        for at in 0..batch.count {
-          batch.set_answer(at, election.scan(candidates, batch.groups[at]))
-        }
-      },
-    )
+    answer_groups(operands, (edit batch) => batch_scan.scan(candidates, edit batch))
   } else {
     set = RpSet.new(candidates)
-    answer_groups(operands, group => set.lookup(group), (edit batch) => set.answer(edit batch))
+    answer_groups(operands, (edit batch) => set.answer(edit batch))
   }
 }
 
