@@ -1,62 +1,126 @@
 // Checks the trie against the scan, and times them, on the same random groups.
+//
+// The groups are taken in rounds. Each way answers a round's groups once, and that one pass is both
+// timed and compared. timing.run would go through them all at least seven times, so only its report
+// is used.
+import cores
 import random
 import extra/timing
+import ./batch { Batch, capacity }
+import ./batch_scan
 import ./election { Candidate }
 import ./ranges { Address, Range }
 import ./rp_set { RpSet }
 
 const multicast = Range { first: 0xe000_0000, length: 4 }
+const round_size = 16 * capacity
+
+// If there are too few groups for this many rounds, they're used again.
+const min_rounds = 16
 
 pub data Disagreement { group: Address, by_trie: Candidate?, by_scan: Candidate? }
 
-// Uniform groups would seldom land in a narrow range. So half come from inside the candidates'
-// ranges, a quarter from their edges, and a quarter from anywhere in the multicast block.
-pub fn draw_groups(candidates: [Candidate], count: Size, seed: Int) -> List<Address> {
-  var rng = random.new(seed)
-  List.filled_by(count, _ => {
-    range = rng.choice(candidates)?.range else multicast
-    match rng.below(4) {
-      0 => draw_inside(multicast, edit rng)
-      1 => draw_at_edge(range, edit rng)
-      else => draw_inside(range, edit rng)
-    }
-  })
+// How many of the groups have an RP, and for each round, the nanoseconds that a group took.
+pub data Results { served: Int = 0, scan_times: List<F64> = [], trie_times: List<F64> = [] }
+
+type Draws { rng: random.Rng, left: Size, rounds: Size = 0, is_repeat: Bool = false }
+
+type Round { batches: List<Batch>, is_repeat: Bool }
+
+// Fails at the first group that gets two different answers.
+pub fn run(set: RpSet, candidates: [Candidate], count: Size, seed: Int) -> Results {
+  require count >= 1
+
+  (results, _) = cores.fold_stream(
+    Draws { rng: random.new(seed), left: count },
+    (edit draws) => draws.next_round(candidates, count, seed),
+    :in_order,
+    Results {},
+    (take round) => play(round, set, candidates),
+    (edit total, take part) => {
+      total.served += part.served
+      total.scan_times.extend(part.scan_times)
+      total.trie_times.extend(part.trie_times)
+    },
+  )
+
+  results
 }
 
-fn draw_inside(range: Range, edit rng: random.Rng) -> Address {
-  Address(range.first + rng.below(ranges.size_of(range.length)))
+// Returns a table of the time that each takes for one group.
+pub fn Results.times_text(self) -> Text {
+  scan = timing.Case { name: "scan", samples_ns: @scan_times }
+  trie = timing.Case { name: "trie", samples_ns: @trie_times }
+  timing.Report { cases: [scan, trie] }.comparison_text("scan")
 }
 
-// Returns one of the range's ends, or an address just past one. The last address and the first
-// count as neighbors.
-fn draw_at_edge(range: Range, edit rng: random.Rng) -> Address {
-  start = Int(range.first)
-  end = start + ranges.size_of(range.length)
-  Address.wrap([start - 1, start, end - 1, end][rng.below(4)])
-}
-
-// Returns how many of the groups have an RP. Fails at the first that gets two different answers.
-pub fn compare(set: RpSet, candidates: [Candidate], groups: [Address]) -> Int {
-  var served = 0
-  for group in groups {
-    by_trie = set.lookup(group)
-    by_scan = election.scan(candidates, group)
-    if by_trie != by_scan { fail Disagreement { group, by_trie, by_scan } }
-    if by_trie is not none { served += 1 }
+fn Draws.next_round(edit self, candidates: [Candidate], count: Size, seed: Int) -> Round? {
+  if @left == 0 {
+    if @rounds >= min_rounds { return none }
+    (@rng, @left, @is_repeat) = (random.new(seed), count, true)
   }
 
-  served
+  var batches = List.filled(min(@left, round_size).ceil_div(capacity), Batch {})
+  for edit batch in batches {
+    batch.count = min(@left, capacity)
+    draw_groups(candidates, edit @rng, edit batch.groups[..batch.count])
+    @left -= batch.count
+  }
+
+  @rounds += 1
+  Round { batches, is_repeat: @is_repeat }
 }
 
-// Returns a table of the time that each takes for one lookup.
-pub fn time(set: RpSet, candidates: [Candidate], groups: [Address]) -> Text {
-  require groups.size >= 1
+// Uniform groups would seldom land in a narrow range. So half come from inside the candidates'
+// ranges, a quarter from their edges, and a quarter from anywhere in the multicast block.
+//
+// An edge is one of a range's ends, or an address just past one. The last address and the first
+// count as neighbors.
+simd fn draw_groups(candidates: [Candidate], edit rng: random.Rng, edit groups: [Address]) {
+  for edit group in groups {
+    range = rng.choice(candidates)?.range else multicast
+    size = ranges.size_of(range.length)
 
-  inputs = timing.inputs(groups)
-  report = timing.run((edit bench) => {
-    bench.time("scan", inputs, group => election.scan(candidates, group))
-    bench.time("trie", inputs, group => set.lookup(group))
-  })
+    // The kind of group picks from arrays, since a branch on it would be mispredicted.
+    kind = rng.below(4)
+    pick = rng.below([ranges.size_of(multicast.length), 4, size, size][kind])
+    inside = range.first + pick
+    edge = range.first + (pick / 2 % 2) * size + pick % 2 - 1
+    group = Address.wrap([multicast.first + pick, edge, inside, inside][kind])
+  }
+}
 
-  report.comparison_text("scan")
+fn play(take round: Round, set: RpSet, candidates: [Candidate]) -> Results {
+  var by_scan = take round.batches
+  var by_trie = copy by_scan
+  scan_time = time_per_group(edit by_scan, (edit batch) => batch_scan.scan(candidates, edit batch))
+  trie_time = time_per_group(edit by_trie, (edit batch) => set.answer(edit batch))
+  var served = 0
+  for at, batch in by_trie { served += compare(batch, by_scan[at]) }
+  Results {
+    served: if round.is_repeat { 0 } else { served },
+    scan_times: [scan_time],
+    trie_times: [trie_time],
+  }
+}
+
+fn time_per_group(edit batches: [Batch], find: fn(edit Batch)) -> F64 {
+  start = FineClock.nanos()
+  for edit batch in batches { find(edit batch) }
+  F64(FineClock.nanos() - start) / F64(batches.sum(batch => batch.count))
+}
+
+// Returns how many of the groups have an RP.
+fn compare(by_trie: Batch, by_scan: Batch) -> Int {
+  count = by_trie.count
+  lengths = by_trie.lengths[..count]
+  if lengths != by_scan.lengths[..count] or by_trie.rps[..count] != by_scan.rps[..count] {
+    for at in 0..count {
+      if by_trie.answer(at) == by_scan.answer(at) { continue }
+      group = by_trie.groups[at]
+      fail Disagreement { group, by_trie: by_trie.answer(at), by_scan: by_scan.answer(at) }
+    }
+  }
+
+  lengths.count(length => length != batch.no_range)
 }

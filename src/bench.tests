@@ -1,30 +1,62 @@
 const narrow = Candidate { range: Range { first: 0xef01_0204, length: 30 }, rp: 1 }
 
+fn drawn(candidates: [Candidate], count: Size, seed: Int) -> List<Address> {
+  var rng = random.new(seed), groups = List.filled(count, Address(0))
+  draw_groups(candidates, edit rng, edit groups)
+  groups
+}
+
+// The plain version of the draw.
+fn drawn_plainly(candidates: [Candidate], count: Size, seed: Int) -> List<Address> {
+  var rng = random.new(seed)
+  List.filled_by(count, _ => {
+    range = rng.choice(candidates)?.range else multicast
+    (start, size) = (Int(range.first), ranges.size_of(range.length))
+    Address.wrap(match rng.below(4) {
+      0 => multicast.first + rng.below(ranges.size_of(multicast.length))
+      1 => [start - 1, start, start + size - 1, start + size][rng.below(4)]
+      else => start + rng.below(size)
+    })
+  })
+}
+
 test "the groups reach all of a narrow range, its neighbors and the rest of the block" {
-  groups = draw_groups([narrow], 1000, 1)
+  groups = drawn([narrow], 1000, 1)
   expect groups.size == 1000 and groups.all(group => multicast.contains(group))
   for group in 0xef01_0203..=0xef01_0208 { expect groups.has(Address(group)) }
   expect 200 <= groups.count(group => not 0xef01_0203 <= group <= 0xef01_0208) <= 300
 }
 
 test "the seed decides the groups, for any table" (candidates: List<Candidate>, seed: Int) {
-  groups = draw_groups(candidates, 100, seed)
-  expect groups == draw_groups(candidates, 100, seed)
-  expect groups != draw_groups(candidates, 100, seed ^ 1)
+  groups = drawn(candidates, 100, seed)
+  expect groups == drawn(candidates, 100, seed)
+  expect groups == drawn_plainly(candidates, 100, seed)
+  expect groups != drawn(candidates, 100, seed ^ 1)
 }
 
-test "a comparison counts the groups that have an RP" {
-  expect compare(RpSet.new([narrow]), [narrow], [0xef01_0203, 0xef01_0204, 0xef01_0207]) == 2
+test "a run counts each group that has an RP once, however many rounds it takes" {
+  count = each(1, 300, round_size + 1, min_rounds * round_size + 1)
+  results = run(RpSet.new([narrow]), [narrow], count, 7)
+  expect results.served
+    == drawn_plainly([narrow], count, 7).count(group => narrow.range.contains(group))
+  expect results.scan_times.size >= min_rounds and results.trie_times.size >= min_rounds
 }
 
-test "a comparison catches a trie that answers differently" {
-  wrong = Candidate { ..narrow, rp: 2 }
-  groups: List<Address> = [0xef01_0203, 0xef01_0204]
-  expect compare(RpSet.new([wrong]), [narrow], groups) fails Disagreement {
-    group: 0xef01_0204,
-    by_trie: some(Candidate { rp: 2, .. }),
-    ..,
+test "a run stops at the first group that the trie answers differently" {
+  first = drawn_plainly([narrow], 100, 1).first_where(group => narrow.range.contains(group))
+  by_trie: Candidate? = each(Candidate { ..narrow, rp: 2 }, none)
+  set = RpSet.new(if by_trie is some(wrong) { [wrong] } else { [] })
+  _ = run(set, [narrow], 2 * round_size, 1) catch found {
+    expect found.group == first and found.by_trie == by_trie and found.by_scan == narrow
+    return
   }
 
-  expect compare(RpSet.new([]), [narrow], groups) fails Disagreement { by_trie: none, .. }
+  panic("it should have failed")
+}
+
+test "a comparison notices a different range with the same RP" {
+  var by_trie = Batch.of([0, narrow.range.first]), by_scan = Batch.of([0, narrow.range.first])
+  by_scan.set_answer(1, narrow)
+  by_trie.set_answer(1, Candidate { ..narrow, range: Range.around(narrow.range.first, 31) })
+  expect compare(by_trie, by_scan) fails Disagreement { group: 0xef01_0204, .. }
 }

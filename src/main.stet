@@ -69,15 +69,12 @@ fn lookup(take candidates: List<Candidate>, operands: [Text], options: LookupOpt
 }
 
 fn run_bench(candidates: [Candidate], options: BenchOptions) {
-  set = RpSet.new(candidates)
-  groups = bench.draw_groups(candidates, options.groups, options.seed)
-  served = bench.compare(set, candidates, groups)
+  results = bench.run(RpSet.new(candidates), candidates, options.groups, options.seed)
   Console.print("candidates:  {candidates.size.with_commas()}")
-  Console.print("groups:      {groups.size.with_commas()}")
-  Console.print("with an RP:  {served.with_commas()}")
+  Console.print("groups:      {Int(options.groups).with_commas()}")
+  Console.print("with an RP:  {results.served.with_commas()}")
   Console.print("The trie and the scan agree on every group.\n")
-  _ = Stdout.flush()  // The timing can take a while.
-  Console.print(bench.time(set, candidates, groups).trim_end())
+  Console.print(results.times_text().trim_end())
 }
 
 fn run(command: Command) {
