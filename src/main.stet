@@ -13,6 +13,7 @@ import ./election { Candidate }
 import ./notation
 import ./rp_set { RpSet }
 import ./stream
+import ./table_reader
 
 // Finds the rendezvous point (RP) that serves a multicast group. Each line of TABLE is a range and
 // a candidate RP, as in `239.1.0.0/16 10.0.0.1`.
@@ -39,7 +40,7 @@ type Failure = bad_table(notation.BadLine) | bad_input(notation.BadLine) | bad_o
 
 fn load(table: Path) -> List<Candidate> {
   text = io.read(table)
-  notation.parse_table(text) catch bad { fail Failure.bad_table(bad) }
+  table_reader.parse_table(text) catch bad { fail Failure.bad_table(bad) }
 }
 
 // Prints the answer for each operand, or if there are none, for each line of standard input.

@@ -22,14 +22,14 @@ pub data BadLine { number: Int, problem: Problem }
 pub fn parse_table(text: [u8]) -> List<Candidate> {
   without_mark = text.strip_prefix(byte_order_mark) else text
   var candidates = List<Candidate>()
-  for index, line in without_mark.split('\n').list() {
-    entry = content_of(line) else continue
-    candidates.push(parse_entry(entry) catch problem {
-      fail BadLine { number: index + 1, problem }
-    })
-  }
-
+  for index, line in without_mark.split('\n').list() { add_line(edit candidates, line, index + 1) }
   candidates
+}
+
+// Adds the line's entry, if it has one.
+pub fn add_line(edit candidates: List<Candidate>, line: [u8], number: Int) {
+  entry = content_of(line) else return
+  candidates.push(parse_entry(entry) catch problem { fail BadLine { number, problem } })
 }
 
 // Returns a line without its comment and the space around it, or none if nothing is left.

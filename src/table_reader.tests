@@ -1,0 +1,48 @@
+import sim
+import ./notation { BadLine }
+
+type Outcome = accepted(List<Candidate>) | refused(BadLine)
+
+fn expect_plain_table(text: Str) {
+  expect (Outcome.accepted(parse_table(text)) catch bad { :refused(bad) })
+    == (Outcome.accepted(notation.parse_table(text)) catch bad { :refused(bad) })
+}
+
+fn any_line() -> Text {
+  length = PrefixLength(Sim.below(33))
+  first = notation.address_text(Range.around(Address(Sim.below(1 << 32)), length).first)
+  rp = notation.address_text(Address(Sim.below(1 << 32)))
+  match Sim.below(20) {
+    0 => sim.one_of(["", "# a note", "1.0.0.0/8 1.1.1.1 # a note", "1.0.0.0/008 1.1.1.1"])
+    1 => "{first}/{length}{sim.one_of(["  ", "\t"])}{rp}"
+    2 => " {first}/{length} {rp}\r"
+    else => "{first}/{length} {rp}"
+  }
+}
+
+test "generated tables are read as the plain parser reads them" (count: u8) {
+  text = List.filled_by(count, _ => any_line()).join("\n")
+  trace(text)
+  expect_plain_table("{sim.one_of(["", notation.byte_order_mark])}{text}{sim.one_of(["", "\n"])}")
+}
+
+test "the two agree whichever byte is changed" {
+  line = each("224.0.0.0/4 1.2.3.4\n", "239.1.2.128/25 10.0.0.1\n")
+  for at in 0..line.size {
+    for byte in "\n\t #./0139:x".bytes {
+      expect_plain_table("{line[..at]}{Char(byte)}{line[at + 1..]}1.1.1.1\n")
+      expect_plain_table("{line[..at]}{Char(byte)}{line[at + 1..]}")
+    }
+  }
+}
+
+test "a bad line has its number in the whole table" {
+  before = each(0, 255, 256, 600)
+  text = "{"239.0.0.0/8 10.0.0.1\n".repeat(before)}239.1.0.0/8 10.0.0.1{each("", "\n")}"
+  _ = parse_table(text) catch bad {
+    expect bad == BadLine { number: before + 1, problem: :stray_bits }
+    return
+  }
+
+  panic("it should have failed")
+}
