@@ -1,4 +1,5 @@
 import sim
+import ./batch { capacity }
 import ./election { Candidate }
 import ./ranges { Address, PrefixLength, Range }
 
@@ -60,7 +61,7 @@ test "generated lines get the plain version's answers" (count: u8) {
 
 test "an odd line can be anywhere in a batch" {
   odd = each("", "1.2.3.4 # a note", "oops")
-  place = each(0, 1, 255, 256, 257, 599)
+  place = each(0, 1, capacity - 1, capacity, capacity + 1, 599)
   all = List.filled_by(600, i => {
     if i == place { "{odd}\n" } else { "{notation.address_text(Address.wrap(i * 0x0b07_0503))}\n" }
   })

@@ -1,9 +1,10 @@
-// Groups are answered a few hundred at a time. Each step is then a short loop that can use vector
+// Groups are answered a batch at a time. Each step is then a short loop that can use vector
 // instructions, and whose reads of memory overlap.
 import ./election { Candidate }
 import ./ranges { Address, PrefixLength, Range }
 
-pub const capacity = 256
+// At this size, all that the steps pass to each other stays in the first-level cache.
+pub const capacity = 128
 
 pub type Count = Int where 0 <= it <= capacity
 

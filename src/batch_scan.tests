@@ -1,9 +1,11 @@
 import ./ranges { PrefixLength, Range }
 
 fn expect_plain_answers(candidates: [Candidate], groups: [Address]) {
-  var batch = Batch.of(groups)
-  scan(candidates, edit batch)
-  for at, group in groups { expect batch.answer(at) == election.scan(candidates, group) }
+  for part in groups.chunks(capacity) {
+    var batch = Batch.of(part)
+    scan(candidates, edit batch)
+    for at, group in part { expect batch.answer(at) == election.scan(candidates, group) }
+  }
 }
 
 // Each address is one bit away from `base`, so the ranges nest and tie.
@@ -24,14 +26,14 @@ test "every candidate counts, wherever it is in a block" {
     Candidate { range: Range { first: Address(i), length: 32 }, rp: Address(i) }
   })
 
-  expect_plain_answers(candidates, List.filled_by(capacity, i => Address(i)))
+  expect_plain_answers(candidates, List.filled_by(256, i => Address(i)))
 }
 
 test "a whole block can tie, with a wider range on either side of it" {
   wide = Candidate { range: Range { first: 0, length: 0 }, rp: 0 }
   tied =
     List.filled_by(130, i => Candidate { range: Range { first: 0, length: 25 }, rp: Address(i) })
-  expect_plain_answers([wide] + tied + [wide], List.filled_by(capacity, i => Address(i)))
+  expect_plain_answers([wide] + tied + [wide], List.filled_by(256, i => Address(i)))
 }
 
 test "a tie in the hash goes to the highest address" {

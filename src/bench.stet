@@ -13,7 +13,7 @@ import ./ranges { Address, Range }
 import ./rp_set { RpSet }
 
 const multicast = Range { first: 0xe000_0000, length: 4 }
-const round_size = 16 * capacity
+const round_size = 32 * capacity
 
 // If there are too few groups for this many rounds, they're used again.
 const min_rounds = 16

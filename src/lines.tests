@@ -65,7 +65,7 @@ test "every line that ends is found, however long or short" (sizes: List<u8>, re
 }
 
 test "a text can be nothing but ends of lines" {
-  size = each(63, 64, 255, 256, 257, 1000)
+  size = each(63, 64, capacity - 1, capacity, capacity + 1, 1000)
   text = "\n".repeat(size)
   var lines = Lines.new(), found = 0
   while lines.advance(text) { found += lines.count }

@@ -47,19 +47,26 @@ fn sources_of(shape: Int) -> List<u8> {
   sources
 }
 
-const shuffles: List<[u8; row_size]> = List.filled_by(256, shape => padded(sources_of(shape)))
-const widths: List<Width> = List.filled_by(256, shape => Width(sources_of(shape).size))
+// `endings` has the end of a line for each prefix length, with its width in the last byte.
+type Tables { shuffles: [[u8; row_size]; 256], widths: [Width; 256], endings: [u64; 256] }
 
-// The end of a line for each prefix length, and for `no_range`. Its width is in the last byte.
-const endings: List<u64> = List.filled_by(no_range + 1, length => {
-  text = if length == no_range { " none\n" } else { "/{length}\n" }
-  text.bytes.load_le64_padded() | (u64(text.size) << 56)
-})
+// These are one value, so that the printing loop needs just one register for them.
+const tables = Tables.new()
 
-fn padded(bytes: [u8]) -> [u8; row_size] {
-  var row = [u8(0); row_size]
-  row[..bytes.size].copy_from(bytes)
-  row
+fn Tables.new() -> Tables {
+  var made = Tables { shuffles: [[0; row_size]; 256], widths: [0; 256], endings: [0; 256] }
+  for shape in 0..256 {
+    sources = sources_of(shape)
+    made.shuffles[shape][..sources.size].copy_from(sources)
+    made.widths[shape] = Width(sources.size)
+  }
+
+  for length in 0..=no_range {
+    text = if length == no_range { " none\n" } else { "/{length}\n" }
+    made.endings[length] = text.bytes.load_le64_padded() | (u64(text.size) << 56)
+  }
+
+  made
 }
 
 pub fn Printer.new() -> Printer { Printer {} }
@@ -82,7 +89,7 @@ pub simd fn Printer.print(edit self, batch: Batch, groups: Rows, edit output: Ou
       rp_at = Int(groups.widths[at])
       range_at = rp_at + @rp_digits.write(at, edit line[rp_at..rp_at + row_size])
       ending_at = range_at + @first_digits.write(at, edit line[range_at..range_at + row_size])
-      ending = endings[batch.lengths[at]]
+      ending = tables.endings[batch.lengths[at]]
       line.store_le64(ending_at, ending)
       size += ending_at + Int(ending >> 56)
     }
@@ -138,8 +145,8 @@ inline fn Digits.write(self, at: Size, edit into: [u8]) -> Width {
   shape = @shapes[at]
   var digits = [u8(0); row_size], sources = [u8(0); row_size], text = [u8(0); row_size]
   for k in 0..row_size { digits[k] = @rows[at * row_size + k] }
-  for k in 0..row_size { sources[k] = shuffles[shape][k] }
+  for k in 0..row_size { sources[k] = tables.shuffles[shape][k] }
   for k in 0..row_size { text[k] = digits[sources[k] % row_size] }
   for k in 0..row_size { into[k] = text[k] }
-  widths[shape]
+  tables.widths[shape]
 }

@@ -28,10 +28,12 @@ test "answers are printed as notation prints them" (
 test "every octet is printed right in every place" {
   shift = each(0, 8, 16, 24)
   others: Address = each(0, 0x0a63_6409, 0xffff_ffff) & ~(Address(0xff) << shift)
-  expect_plain_lines(List.filled_by(256, octet => {
+  answers = List.filled_by(256, octet => {
     address = others | (Address(octet) << shift)
     (address, PrefixLength.of(32), address)
-  }))
+  })
+
+  for part in answers.chunks(capacity) { expect_plain_lines(part) }
 }
 
 test "a whole batch of the longest lines fits" {

@@ -24,6 +24,11 @@ pub fn RpSet.new(take candidates: List<Candidate>) -> RpSet {
   candidates.sort_by_int(candidate => candidate.range.order())
   var entries = List<trie.Entry>(), pairs: List<u64> = [0, 0], is_last: List<Bool> = [true]
   var rps = List<Address>()
+
+  // Room that's never used costs nothing, whereas growing would leave the smaller lists behind.
+  entries.reserve(candidates.size)
+  pairs.reserve(2 * candidates.size)
+  is_last.reserve(candidates.size)
   for at, candidate in candidates {
     rps.push(candidate.rp)
     if candidates.get(at + 1)?.range == candidate.range { continue }

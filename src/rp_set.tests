@@ -1,10 +1,15 @@
 import random
 import ./ranges { PrefixLength }
 
-fn in_a_batch(set: RpSet, groups: [Address]) -> List<Candidate?> {
-  var batch = Batch.of(groups)
-  set.answer(edit batch)
-  List.filled_by(groups.size, at => batch.answer(at))
+fn in_batches(set: RpSet, groups: [Address]) -> List<Candidate?> {
+  var answers = List<Candidate?>()
+  for part in groups.chunks(capacity) {
+    var batch = Batch.of(part)
+    set.answer(edit batch)
+    for at in 0..part.size { answers.push(batch.answer(at)) }
+  }
+
+  answers
 }
 
 test "an empty table serves no group" (group: Address) {
@@ -26,7 +31,7 @@ test "every RP of a range gets its groups, however many there are" {
   groups = List.filled_by(256, i => Address(range.first + i))
   answers = groups.map(group => set.lookup(group))
   expect answers == groups.map(group => election.scan(tied, group))
-  expect in_a_batch(set, groups) == answers
+  expect in_batches(set, groups) == answers
   expect tied.all(candidate => answers.has(candidate))
 }
 
@@ -51,5 +56,5 @@ test "the trie agrees with the scan, in any order" (
   set = RpSet.new(shuffled)
   expected = nearby.map(group => election.scan(candidates, group))
   expect nearby.map(group => set.lookup(group)) == expected
-  expect in_a_batch(set, nearby) == expected
+  expect in_batches(set, nearby) == expected
 }

@@ -106,6 +106,9 @@ fn Input.next(edit self) -> Block? {
   :ok(spare) = block_returned.wait_for_item(() => Spares.take_one()) else fail read_error(:canceled)
 
   var block = take spare
+
+  // Room that's never used costs nothing, whereas growing would leave the smaller lists behind.
+  if block.output.buffer.is_empty() { block.output.buffer.reserve(4 * @block_size) }
   block.size = @read_lines(edit block.text)
   if not @has_begun and block.text[..block.size].starts_with(notation.byte_order_mark) {
     block.text.remove_range(0, notation.byte_order_mark.size)

@@ -37,7 +37,7 @@ test "the two agree whichever byte is changed" {
 }
 
 test "a bad line has its number in the whole table" {
-  before = each(0, 255, 256, 600)
+  before = each(0, capacity - 1, capacity, 600)
   text = "{"239.0.0.0/8 10.0.0.1\n".repeat(before)}239.1.0.0/8 10.0.0.1{each("", "\n")}"
   _ = parse_table(text) catch bad {
     expect bad == BadLine { number: before + 1, problem: :stray_bits }

@@ -35,6 +35,9 @@ pub fn Trie.new(entries: [Entry]) -> Trie {
   tested claim every address: Address { is_right_label(result.label(address), entries, address) }
 
   var builder = Builder { entries, levels: [[0], [0], [0]] }
+
+  // An entry adds at most one node to a level, and splits at most one run in three.
+  for edit level in builder.levels { level.reserve(3 * entries.size) }
   var root = List.filled(1 << root_bits, Slot(0))
   builder.fill(edit root, 0, 1 << 32)
   Trie { root, levels: take builder.levels }
@@ -47,7 +50,7 @@ spec fn is_right_label(label: Int, entries: [Entry], address: Address) -> Bool {
 
 // Puts the entries that start before `end` in the children of the root, at depth 0, or of a node.
 // A range comes before those inside it, so they overwrite its label, or inherit it.
-fn Builder.fill(edit self, edit children: [Slot], depth: Int, end: Int) {
+simd fn Builder.fill(edit self, edit children: [Slot], depth: Int, end: Int) {
   bits_used = root_bits + depth * node_bits
   bits_left = 32 - bits_used
   while @entries.get(@next) is some(entry) and entry.range.first < end {
@@ -66,7 +69,7 @@ fn Builder.fill(edit self, edit children: [Slot], depth: Int, end: Int) {
 }
 
 // Adds the children's runs to their level, and returns the node that leads to them.
-fn add_node(edit level: List<Slot>, children: [Slot; node_size]) -> Slot {
+inline fn add_node(edit level: List<Slot>, children: [Slot; node_size]) -> Slot {
   run_starts = masks.bitmask_x32(k => k == 0 or children[k] != children[k - 1])
   node = (Slot(u32(level.size - 1)) << 32) | Slot(run_starts)
   var left = u64(run_starts)
