@@ -3,7 +3,7 @@ import ./ranges { PrefixLength, Range }
 fn expect_plain_answers(candidates: [Candidate], groups: [Address]) {
   for part in groups.chunks(capacity) {
     var batch = Batch.of(part)
-    scan(candidates, edit batch)
+    Columns.new(candidates).scan(edit batch)
     for at, group in part { expect batch.answer(at) == election.scan(candidates, group) }
   }
 }

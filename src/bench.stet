@@ -7,7 +7,7 @@ import cores
 import random
 import extra/timing
 import ./batch { Batch, capacity }
-import ./batch_scan
+import ./batch_scan { Columns }
 import ./election { Candidate }
 import ./ranges { Address, Range }
 import ./rp_set { RpSet }
@@ -31,12 +31,13 @@ type Round { batches: List<Batch>, is_repeat: Bool }
 pub fn run(set: RpSet, candidates: [Candidate], count: Size, seed: Int) -> Results {
   require count >= 1
 
+  columns = Columns.new(candidates)
   (results, _) = cores.fold_stream(
     Draws { rng: random.new(seed), left: count },
     (edit draws) => draws.next_round(candidates, count, seed),
     :in_order,
     Results {},
-    (take round) => play(round, set, candidates),
+    (take round) => play(round, set, columns),
     (edit total, take part) => {
       total.served += part.served
       total.scan_times.extend(part.scan_times)
@@ -90,10 +91,10 @@ simd fn draw_groups(candidates: [Candidate], edit rng: random.Rng, edit groups: 
   }
 }
 
-fn play(take round: Round, set: RpSet, candidates: [Candidate]) -> Results {
+fn play(take round: Round, set: RpSet, columns: Columns) -> Results {
   var by_scan = take round.batches
   var by_trie = copy by_scan
-  scan_time = time_per_group(edit by_scan, (edit batch) => batch_scan.scan(candidates, edit batch))
+  scan_time = time_per_group(edit by_scan, (edit batch) => columns.scan(edit batch))
   trie_time = time_per_group(edit by_trie, (edit batch) => set.answer(edit batch))
   var served = 0
   for at, batch in by_trie { served += compare(batch, by_scan[at]) }

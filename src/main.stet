@@ -7,7 +7,7 @@ import cli
 import io
 import ./answers
 import ./batch { Batch }
-import ./batch_scan
+import ./batch_scan { Columns }
 import ./bench
 import ./election { Candidate }
 import ./notation
@@ -62,7 +62,8 @@ fn answer_groups(operands: [Text], find: concurrent fn(edit Batch)) {
 
 fn lookup(take candidates: List<Candidate>, operands: [Text], options: LookupOptions) {
   if options.scan {
-    answer_groups(operands, (edit batch) => batch_scan.scan(candidates, edit batch))
+    columns = Columns.new(candidates)
+    answer_groups(operands, (edit batch) => columns.scan(edit batch))
   } else {
     set = RpSet.new(candidates)
     answer_groups(operands, (edit batch) => set.answer(edit batch))
