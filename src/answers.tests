@@ -1,4 +1,5 @@
 import sim
+import ./helpers { set_answer }
 import ./batch { capacity }
 import ./election { Candidate }
 import ./ranges { Address, PrefixLength, Range }
@@ -10,7 +11,7 @@ fn made_up_answer(group: Address) -> Candidate? {
 }
 
 fn find_made_up(edit batch: Batch) {
-  for at in 0..batch.count { batch.set_answer(at, made_up_answer(batch.groups[at])) }
+  for at in 0..batch.count { set_answer(edit batch, at, made_up_answer(batch.groups[at])) }
 }
 
 // The plain version, which takes a line at a time.

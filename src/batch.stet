@@ -34,10 +34,3 @@ pub fn Batch.answer(self, at: Size) -> Candidate? {
   if @lengths[at] == no_range { return none }
   Candidate { range: Range.around(@groups[at], PrefixLength(@lengths[at])), rp: @rps[at] }
 }
-
-pub fn Batch.set_answer(edit self, at: Size, answer: Candidate?) {
-  require at < @count
-
-  @lengths[at] = answer?.range.length else no_range
-  @rps[at] = answer?.rp else 0
-}

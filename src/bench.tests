@@ -1,3 +1,5 @@
+import ./helpers { set_answer }
+
 const narrow = Candidate { range: Range { first: 0xef01_0204, length: 30 }, rp: 1 }
 
 fn drawn(candidates: [Candidate], count: Size, seed: Int) -> List<Address> {
@@ -56,7 +58,7 @@ test "a run stops at the first group that the trie answers differently" {
 
 test "a comparison notices a different range with the same RP" {
   var by_trie = Batch.of([0, narrow.range.first]), by_scan = Batch.of([0, narrow.range.first])
-  by_scan.set_answer(1, narrow)
-  by_trie.set_answer(1, Candidate { ..narrow, range: Range.around(narrow.range.first, 31) })
+  set_answer(edit by_scan, 1, narrow)
+  set_answer(edit by_trie, 1, Candidate { ..narrow, range: Range.around(narrow.range.first, 31) })
   expect compare(by_trie, by_scan) fails Disagreement { group: 0xef01_0204, .. }
 }

@@ -1,3 +1,4 @@
+import ./helpers { set_answer }
 import ./election { Candidate }
 import ./notation
 import ./ranges { PrefixLength, Range }
@@ -7,7 +8,7 @@ fn expect_plain_lines(answers: [(Address, PrefixLength?, Address)]) {
   var batch = Batch.of(answers.map(answer => answer.0)), rows = Rows {}, expected = ""
   for at, (group, length, rp) in answers {
     answer = length.map(bits => Candidate { range: Range.around(group, bits), rp })
-    batch.set_answer(at, answer)
+    set_answer(edit batch, at, answer)
     text = notation.address_text(group)
     rows.set(at, text, 0)
     rows.widths[at] = u8(text.size)

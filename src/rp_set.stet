@@ -13,6 +13,7 @@ import ./trie { Trie }
 // Quad n is `pairs[2 * n]` and the next. A range's quads are in a row, and `is_last` marks the one
 // that ends it. Quad 0 is for the groups that no range contains.
 pub type RpSet { trie: Trie, pairs: List<u64>, is_last: List<Bool> }
+  where pairs.size == 2 * is_last.size and is_last.size >= 1
 
 // A group's label is 0 if no range contains it. Otherwise it's the first quad of its most specific
 // range, times `tag_count`, plus a tag. That's the prefix length, plus `has_more` if there's
@@ -60,7 +61,8 @@ fn add_quads(edit pairs: List<u64>, edit rps: List<Address>) {
 
 fn pair(high: Address, low: Address) -> u64 { (u64(high) << 32) | u64(low) }
 
-// Returns the candidate that serves the group.
+// Returns the candidate that serves the group. The command uses `answer`, which is quicker for
+// many.
 pub inline fn RpSet.lookup(self, group: Address) -> Candidate? {
   claim never allocates
   claim never frees
@@ -78,6 +80,7 @@ pub simd fn RpSet.answer(self, edit batch: Batch) {
   tested claim every at in 0..batch.count { batch.answer(at) == @lookup(batch.groups[at]) }
   claim never allocates
   claim never frees
+  tested claim never panics
   claim terminates
 
   simd512.enable()
@@ -142,6 +145,7 @@ inline fn score(group: Address, rp: Address) -> u64 {
   (u64(election.hash(group, rp)) << 32) | u64(rp)
 }
 
+// The trie's answer is the one that SPEC.md asks for.
 pub proof fn trie_follows_the_rule(table: [Candidate], group: Address) {
   tested claim election.is_elected(RpSet.new(table).lookup(group), table, group)
 }

@@ -12,7 +12,7 @@ const usual_block_size = 256 << 10
 const max_cores = 8
 
 // `text` starts with `size` bytes of whole lines, and `output` has what they were turned into.
-type Block { text: List<u8> = [], size: Size = 0, output: Output = Output {} }
+type Block { text: List<u8> = [], size: Size = 0, output: Output = Output.new() }
 
 // Bytes to print, which can be written in place. The list keeps its length from block to block, so
 // that it needn't be cleared again.
