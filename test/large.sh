@@ -33,3 +33,24 @@ sort -r large > reordered
 "$PROGRAM" lookup large < groups > answers
 "$PROGRAM" lookup reordered < groups | cmp - answers
 [ "$(grep -c / answers)" = "$(grep -c . groups)" ]
+
+# Standard input goes through vector code that operands don't, and the scan through more of it.
+head -n 3000 groups > some
+head -n 3000 answers > expected
+"$PROGRAM" lookup large $(cat some) | cmp - expected
+"$PROGRAM" lookup large --scan < some | cmp - expected
+
+# The cores keep 20 million answers in order.
+repeat() {
+  for _ in $(seq $((20000000 / $(grep -c . groups) + 1))); do cat "$1"; done
+}
+
+[ "$(repeat groups | "$PROGRAM" lookup large | cksum)" = "$(repeat answers | cksum)" ]
+
+# A bad line after many blocks has its own number, and is where the answers stop.
+code=0
+{ cat groups; echo oops; cat groups; } > spoiled
+"$PROGRAM" lookup large < spoiled > out 2> err || code=$?
+[ "$code" = 2 ]
+cmp out answers
+grep -q "line $(($(grep -c . groups) + 1)) of the input" err
