@@ -22,3 +22,5 @@
   since it's probably a slip. So is an address with a leading zero, which some tools read as octal.
 - An empty table is valid, and an entry that's repeated counts once.
 - `lookup` stops at the first bad group, after it has printed the answers before it.
+- `lookup` answers each line of standard input as it arrives, without waiting for more.
+- `bench` uses its groups again if there are too few for 16 rounds of timing, but counts each once.

@@ -15,7 +15,8 @@ pub inline fn hash(group: Address, rp: Address) -> u32 {
   u32(mixed >> 32)
 }
 
-// Looks at every candidate, and returns the one that serves the group.
+// Looks at every candidate, and returns the one that serves the group. This is the plain version,
+// which the trie and batch_scan.stet are tested against.
 pub fn scan(candidates: [Candidate], group: Address) -> Candidate? {
   claim is_elected(result, candidates, group)
 
