@@ -29,7 +29,7 @@ pub fn Batch.of(groups: [Address]) -> Batch {
 }
 
 pub fn Batch.answer(self, at: Size) -> Candidate? {
-  require at < @count
+  require at < @count, @lengths[at] <= no_range
 
   if @lengths[at] == no_range { return none }
   Candidate { range: Range.around(@groups[at], PrefixLength(@lengths[at])), rp: @rps[at] }

@@ -3,6 +3,8 @@
 // The root branches on an address's first 17 bits, and the three levels below it on 5 bits each. A
 // range's label is copied into every slot that the range spans, so a search never backtracks. A
 // node stores each run of equal children just once, which keeps a large table in the cache.
+must not panic
+
 part proofs/trie
 
 import masks
@@ -29,9 +31,7 @@ type Slot = u64
 pub type Trie { root: List<Slot>, levels: [List<Slot>; 3] } where root.size == 1 << root_bits
   claim every depth in 0..3 { @levels[depth].size > 0 }
   // No search leaves the lists, or ends at a node.
-  claim every address: Address {
-    search(@levels, @root[address >> 15], 0, address) is not none
-  }
+  claim every address: Address { @search(address) is not none }
 
 // The entries that haven't been put in the trie yet, and the levels so far.
 type Builder { entries: [Entry], next: Size = 0, levels: [List<Slot>; 3] }
@@ -173,12 +173,11 @@ inline fn add_node(edit level: List<Slot>, children: [Slot; node_size]) -> Slot 
 }
 
 pub inline fn Trie.label(self, address: Address) -> Int {
-  claim result == search(@levels, @root[address >> 15], 0, address)
+  claim result == @search(address)
 
   var slot = @root[address >> (32 - root_bits)]
   for depth in 0..3 {
-    invariant search(@levels, slot, depth, address)
-      == search(@levels, @root[address >> 15], 0, address)
+    invariant @is_on_the_way(slot, depth, address)
 
     if not is_node(slot) { break }
     slot = @levels[depth][Int(child_position(slot, depth, address))]
@@ -195,11 +194,13 @@ pub simd fn Trie.label_each(
   count: Count,
   edit labels: [u64; capacity],
 ) {
-  tested claim every at in 0..count.round_up(8) { labels[at] == @label(addresses[at]) }
+  claim every at in 0..count.round_up(8) { labels[at] == @label(addresses[at]) }
 
   simd512.enable()
   simd.enable_gathers()
   for row in 0..count.ceil_div(8) {
+    invariant every i in 0..row * 8 { @is_on_the_way(labels[i], 0, addresses[i]) }
+
     at = row * 8
     var slots = [Slot(0); 8]
     for k in 0..8 { slots[k] = @root[addresses[at + k] >> (32 - root_bits)] }
@@ -207,8 +208,15 @@ pub simd fn Trie.label_each(
   }
 
   for depth in 0..3 {
+    invariant every i in 0..count.round_up(8) { @is_on_the_way(labels[i], depth, addresses[i]) }
+
     level = @levels[depth][..]
     for row in 0..count.ceil_div(8) {
+      invariant every i in 0..row * 8 { @is_on_the_way(labels[i], depth + 1, addresses[i]) }
+      invariant every i in row * 8..count.round_up(8) {
+        @is_on_the_way(labels[i], depth, addresses[i])
+      }
+
       at = row * 8
       var slots = [Slot(0); 8], positions = [u64(0); 8], children = [Slot(0); 8]
       for k in 0..8 {
@@ -224,7 +232,12 @@ pub simd fn Trie.label_each(
     }
   }
 
-  for at in 0..count.round_up(8) { labels[at] /= 2 }
+  for at in 0..count.round_up(8) {
+    invariant every i in 0..at { labels[i] == @label(addresses[i]) }
+    invariant every i in at..count.round_up(8) { @is_on_the_way(labels[i], 3, addresses[i]) }
+
+    labels[at] /= 2
+  }
 }
 
 inline fn is_node(slot: Slot) -> Bool { (slot & 1) != 0 }

@@ -63,6 +63,15 @@ spec fn search(levels: [[Slot]], slot: Slot, depth: Int, address: Address) -> In
   search(levels, child, depth + 1, address)
 }
 
+spec fn Trie.search(self, address: Address) -> Int? {
+  search(@levels, @root[address >> (32 - root_bits)], 0, address)
+}
+
+// A search from this slot on finds the address's label.
+spec fn Trie.is_on_the_way(self, slot: Slot, depth: Int, address: Address) -> Bool {
+  search(@levels, slot, depth, address) is some(label) and label == @search(address)
+}
+
 // Returns the label of the last of the first `count` entries that contains the address, or 0.
 spec fn last_label(entries: [Entry], count: Int, address: Address) -> Int {
   decreases count
