@@ -38,7 +38,10 @@ type Builder { entries: [Entry], next: Size = 0, levels: [List<Slot>; 3] }
 
 // Gives each address the label of the narrowest range that contains it, or 0 if none does.
 pub fn Trie.new(entries: [Entry]) -> Trie {
-  require every i in 1..entries.size { entries[i - 1].range.order() < entries[i].range.order() }
+  proved require every i in 1..entries.size {
+    entries[i - 1].range.order() < entries[i].range.order()
+  }
+
   claim every address: Address { is_right_label(result.label(address), entries, address) }
 
   var builder = Builder { entries, levels: [[0], [0], [0]] }
@@ -195,6 +198,7 @@ pub simd fn Trie.label_each(
   edit labels: [u64; capacity],
 ) {
   claim every at in 0..count.round_up(8) { labels[at] == @label(addresses[at]) }
+  claim every at in count.round_up(8)..capacity { labels[at] == (old labels)[at] }
 
   simd512.enable()
   simd.enable_gathers()
