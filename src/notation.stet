@@ -20,27 +20,94 @@ pub data BadLine { number: Int, problem: Problem }
 
 // One bad line refuses the whole table. A router that skipped it would disagree with the others.
 pub fn parse_table(text: [u8]) -> List<Candidate> {
+  spec lines = lines_of(text)
+  claim succeeds == every line in lines { is_good_line(line) }
+  claim if succeeds { result == lines.flat_map(line => entries_on(line)) }
+  claim if fails bad {
+    lines.find_where(line => not is_good_line(line)) == bad.number - 1
+  }
+
   without_mark = text.strip_prefix(byte_order_mark) else text
   var candidates = List<Candidate>()
-  for index, line in without_mark.split('\n').list() { add_line(edit candidates, line, index + 1) }
+  for index, line in without_mark.split('\n').list() {
+    invariant every i in 0..index { is_good_line(lines[i]) }
+    invariant candidates == lines[..index].flat_map(each => entries_on(each))
+
+    add_line(edit candidates, line, index + 1)
+  }
+
   candidates
+}
+
+pub spec fn lines_of(text: [u8]) -> [[u8]] {
+  start = if text.starts_with(byte_order_mark) { byte_order_mark.size } else { 0 }
+  text[start..].parts('\n')
+}
+
+// A line has an entry, or else nothing but space and a comment.
+pub spec fn is_good_line(line: [u8]) -> Bool {
+  uncommented(line).is_empty() or not entries_on(line).is_empty()
+}
+
+pub spec fn entries_on(line: [u8]) -> [Candidate] {
+  if entry_in(uncommented(line)) is some(candidate) { [candidate] } else { [] }
+}
+
+pub spec fn uncommented(line: [u8]) -> [u8] { line.cut('#').0.trim() }
+
+// An entry is two words: FIRST/LENGTH, where no bit of FIRST is set after the prefix, and the RP.
+pub spec fn entry_in(content: [u8]) -> Candidate? {
+  words = content.word_list()
+  if words.size != 2 { return none }
+  (start, some(digits)) = words[0].cut('/') else return none
+  first = try address_in(start)
+  length = try digits.parse_digits(10)
+  rp = try address_in(words[1])
+  if not 0 <= length <= 32 or first % (1 << (32 - length)) != 0 { return none }
+  Candidate { range: Range { first, length: PrefixLength(length) }, rp }
+}
+
+// An address has just one spelling: its four bytes in decimal, with dots and no leading zeros.
+pub spec fn address_in(text: [u8]) -> Address? {
+  claim if result is some(address) { text == ip_dotted(address) }
+  claim every address: Address {
+    if text == ip_dotted(address) { result == address }
+  } by {
+    ip_reads4(address)
+  }
+
+  ip_spelled(text)
+  Address(try parsed_ipv4(text))
 }
 
 // Adds the line's entry, if it has one.
 pub fn add_line(edit candidates: List<Candidate>, line: [u8], number: Int) {
+  claim succeeds == is_good_line(line)
+  claim if succeeds { candidates == old candidates + entries_on(line) }
+  claim if fails bad { bad.number == number }
+
   entry = content_of(line) else return
   candidates.push(parse_entry(entry) catch problem { fail BadLine { number, problem } })
 }
 
 // Returns a line without its comment and the space around it, or none if nothing is left.
 pub fn content_of(line: [u8]) -> [u8]? {
+  claim if result is some(content) { content == uncommented(line) }
+  claim (result is none) == uncommented(line).is_empty()
+
   content = line.cut('#').0.trim()
   if content.is_empty() { none } else { content }
 }
 
-pub fn parse_group(text: [u8]) -> Address { parse_address(text) else fail Problem.bad_group }
+pub fn parse_group(text: [u8]) -> Address {
+  claim if succeeds { result == address_in(text) } else { address_in(text) is none }
+
+  parse_address(text) else fail Problem.bad_group
+}
 
 fn parse_entry(entry: [u8]) -> Candidate {
+  claim if succeeds { result == entry_in(entry) } else { entry_in(entry) is none }
+
   [range, rp] = entry.words().list() else fail Problem.bad_entry
   Candidate { range: parse_range(range), rp: parse_address(rp) else fail Problem.bad_rp }
 }
@@ -56,11 +123,17 @@ fn parse_range(text: [u8]) -> Range {
 }
 
 fn parse_address(text: [u8]) -> Address? {
+  claim result == address_in(text)
+
   some(:v4(address)) = addr.parse(text) else return none
   address
 }
 
-pub fn address_text(address: Address) -> Text { addr.Addr.v4(address).text() }
+pub fn address_text(address: Address) -> Text {
+  claim result == ip_dotted(address)
+
+  addr.Addr.v4(address).text()
+}
 
 fn range_text(range: Range) -> Text { "{address_text(range.first)}/{range.length}" }
 
@@ -72,5 +145,53 @@ pub fn answer_text(answer: Candidate?) -> Text {
 
 // Returns what `lookup` prints for a group, without the LF.
 pub fn answer_line(group: Address, answer: Candidate?) -> Text {
+  claim result == line_for(group, answer)
+
   "{address_text(group)} {answer_text(answer)}"
+}
+
+pub spec fn line_for(group: Address, answer: Candidate?) -> [u8] {
+  Candidate { range, rp } = answer else return ip_dotted(group) + " none"
+  ip_dotted(group)
+    + " "
+    + ip_dotted(rp)
+    + " "
+    + ip_dotted(range.first)
+    + "/"
+    + signed_decimal(range.length)
+}
+
+// Every entry can be written, and is read back as itself.
+pub proof fn entry_reads_back(candidate: Candidate, digits: [u8]) {
+  require digits.parse_digits(10) == Int(candidate.range.length)
+
+  spec (first, rp) = (ip_dotted(candidate.range.first), ip_dotted(candidate.rp))
+  spec line = first + "/" + digits + " " + rp
+  claim entries_on(line) == [candidate] and not line.has('\n')
+
+  ip_reads4(candidate.range.first)
+  ip_reads4(candidate.rp)
+  range = first + "/" + digits
+  prove every c in range { '.' <= c <= '9' }
+  prove every c in rp { '.' <= c <= '9' }
+  prove line == range + " " + rp
+  prove uncommented(line) == line
+  two_words(range, rp)
+  prove not first.has('/')
+  prove range.cut('/').0 == first and range.cut('/').1 == digits
+}
+
+proof fn two_words(a: [u8], b: [u8]) {
+  require a.size > 0, b.size > 0, every c in a { c > ' ' }, every c in b { c > ' ' }
+  claim (a + " " + b).word_list() == [a, b]
+
+  both = a + " " + b
+  prove both.word_start(0) == 0 and both[a.size] == ' '
+  prove both.word_end(1) == a.size
+  rest = both[a.size..]
+  prove rest == " " + b
+  prove rest.word_start(0) == 1
+  prove rest.word_end(2) == rest.size
+  prove rest[rest.size..].word_list() == []
+  prove rest.word_list() == [b]
 }
