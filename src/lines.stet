@@ -2,6 +2,10 @@
 //
 // This is a shortcut for text that's written in the usual way. It accepts nothing that
 // notation.stet wouldn't, and the caller passes whatever it refuses to that.
+must not panic
+
+part proofs/lines
+
 import masks
 import cpu/simd512
 import ./batch { Count, capacity }
@@ -22,31 +26,69 @@ pub data Rows {
   widths: [Width; capacity] = [0; capacity],
 }
 
-pub fn Lines.new() -> Lines { Lines {} }
+pub fn Lines.new() -> Lines {
+  claim result.end() == 0
+
+  Lines {}
+}
 
 pub inline fn Lines.start(self, line: Count) -> Size { @starts[line] }
 
-// Returns a line with its LF.
-pub fn Lines.get(self, text: [u8], line: Size) -> [u8] { text[@starts[line]..@starts[line + 1]] }
+// Where the next batch of lines will start.
+pub spec fn Lines.end(self) -> Size { @start(@count) }
+
+// These are whole lines of the text, one after another.
+pub spec fn Lines.are_in(self, text: [u8]) -> Bool {
+  @end() <= text.size and every n in 0..@count { is_line(text, @start(n), @start(n + 1)) }
+}
+
+pub spec fn is_line(text: [u8], start: Int, end: Int) -> Bool {
+  0 <= start < end <= text.size
+    and text[end - 1] == '\n'
+    and every i in start..end - 1 { text[i] != '\n' }
+}
+
+// Returns a line without its LF.
+pub fn Lines.get(self, text: [u8], line: Size) -> [u8] {
+  require line < @count, @start(line) < @start(line + 1) <= text.size
+
+  text[@starts[line]..@starts[line + 1] - 1]
+}
 
 // Moves on to the text's next lines, and returns false if there are no more that end with LF.
 pub simd fn Lines.advance(edit self, text: [u8]) -> Bool {
+  require @start(@count) <= text.size
+  claim @start(0) == (old self).end() and @are_in(text) and result == (@count > 0)
+  claim if not result { not text[@end()..].has('\n') }
+  claim terminates
+
   simd512.enable()
   var at = @starts[@count], found: Size = 0
   @starts[0] = at
   while found < capacity and at + 64 <= text.size {
+    invariant @starts[0] == (old self).end() and are_noted(text, @starts, found, at)
+
     var ends = masks.bitmask_x64(k => text[at + k] == '\n')
     var next = found + 1
+    proof block_is_begun(text, @starts, found, at, ends)
+    spec first = next
     found += ends.count_ones()
 
     // Most blocks of addresses have four or five lines. Always noting five avoids a branch that the
     // processor couldn't predict, and a wrong one is overwritten later.
-    for _ in 0..5 {
+    for _pass in 0..5 {
+      invariant @starts[0] == (old self).end() and is_noting(text, @starts, found, at, ends, next)
+      invariant next == first + _pass
+
+      proof end_is_noted(text, @starts, found, at, ends, next)
       @starts[next] = at + 1 + masks.first_set_bit(ends)
       (ends, next) = (masks.clear_first_set_bit(ends), next + 1)
     }
 
     while ends != 0 {
+      invariant @starts[0] == (old self).end() and is_noting(text, @starts, found, at, ends, next)
+
+      proof end_is_noted(text, @starts, found, at, ends, next)
       @starts[next] = at + 1 + masks.first_set_bit(ends)
       (ends, next) = (masks.clear_first_set_bit(ends), next + 1)
     }
@@ -55,6 +97,8 @@ pub simd fn Lines.advance(edit self, text: [u8]) -> Bool {
   }
 
   while found < capacity and at < text.size {
+    invariant @starts[0] == (old self).end() and are_noted(text, @starts, found, at)
+
     at += 1
     @starts[found + 1] = at
     found += Int(text[at - 1] == '\n')
@@ -66,6 +110,8 @@ pub simd fn Lines.advance(edit self, text: [u8]) -> Bool {
 
 // Fills a row with the text from `start` on. If that's too short, it ends the row with a zero.
 pub inline fn Rows.set(edit self, row: Size, text: [u8], start: Size) {
+  require row < capacity, start <= text.size
+
   edit into = @text[row * row_size..][..row_size]
   if start + row_size <= text.size {
     into.copy_from(text[start..start + row_size])

@@ -58,7 +58,7 @@ test "every line that ends is found, however long or short" (sizes: List<u8>, re
   text = "{expected.join("")}unfinished"
   var lines = Lines.new(), found = List<Text>()
   while lines.advance(text) {
-    for line in 0..lines.count { found.push(lines.get(text, line).utf8_lossy()) }
+    for line in 0..lines.count { found.push("{lines.get(text, line).utf8_lossy()}\n") }
   }
 
   expect found == expected
