@@ -108,9 +108,45 @@ pub simd fn Lines.advance(edit self, text: [u8]) -> Bool {
   found > 0
 }
 
+pub spec fn Rows.row(self, row: Int) -> [u8] {
+  require 0 <= row < capacity
+
+  @text[row * row_size..(row + 1) * row_size]
+}
+
+pub spec fn Rows.has_copy(self, row: Int, text: [u8], start: Int) -> Bool {
+  0 <= row < capacity and every i in 0..row_size { @row(row)[i] == (text.get(start + i) else 0) }
+}
+
+// The text starts with the address, which has this many bytes, and then the ending.
+pub spec fn starts_with_address(text: [u8], address: Address, width: Int, ending: u8) -> Bool {
+  0 <= width < text.size and text[..width] == ip_dotted(address) and text[width] == ending
+}
+
+// If the text's copy was accepted, the text itself has that address.
+pub proof fn copy_is_faithful(
+  rows: Rows,
+  row: Int,
+  text: [u8],
+  start: Int,
+  address: Address,
+  width: Int,
+  ending: u8,
+) {
+  require rows.has_copy(row, text, start), 0 <= start <= text.size, ending != 0
+  require starts_with_address(rows.row(row), address, width, ending)
+  claim starts_with_address(text[start..], address, width, ending)
+
+  prove rows.row(row)[width] == ending
+  prove start + width < text.size
+  prove rows.row(row)[..width] == text[start..][..width]
+}
+
 // Fills a row with the text from `start` on. If that's too short, it ends the row with a zero.
 pub inline fn Rows.set(edit self, row: Size, text: [u8], start: Size) {
   require row < capacity, start <= text.size
+  claim @widths == old @widths and @has_copy(row, text, start)
+  claim every other in 0..capacity { other == row or @row(other) == (old self).row(other) }
 
   edit into = @text[row * row_size..][..row_size]
   if start + row_size <= text.size {
@@ -123,14 +159,28 @@ pub inline fn Rows.set(edit self, row: Size, text: [u8], start: Size) {
 
 // Reads the address in each of the first `count` rows, and refuses it unless `ending` follows.
 pub simd fn Rows.parse(edit self, count: Count, ending: u8, edit addresses: [Address; capacity]) {
+  claim @text == old @text
+  claim every row in 0..count {
+    @widths[row] == 0 or starts_with_address(@row(row), addresses[row], @widths[row], ending)
+  }
+
   simd512.enable()
   for block in 0..count.ceil_div(16) {
+    invariant every row in 0..block * 16 {
+      @widths[row] == 0 or starts_with_address(@row(row), addresses[row], @widths[row], ending)
+    }
+
     at = block * 16
 
     // A lane holds a row in four words, and shifts each octet out of them as it's read.
     var words = [[u32(0); 16]; 4], address = [u32(0); 16], bits = [u32(0); 16]
     var faults = [u32(0); 16]
     for k in 0..16 {
+      invariant every j in 0..k {
+        has_read(@row(at + j), 0, ending, lane(words, address, bits, faults, j))
+      }
+
+      proof row_is_loaded(@text, at + k, ending)
       words[0][k] = @text.load_le32((at + k) * row_size)
       words[1][k] = @text.load_le32((at + k) * row_size + 4)
       words[2][k] = @text.load_le32((at + k) * row_size + 8)
@@ -138,7 +188,21 @@ pub simd fn Rows.parse(edit self, count: Count, ending: u8, edit addresses: [Add
     }
 
     for place in 0..4 {
+      invariant every j in 0..16 {
+        has_read(@row(at + j), place, ending, lane(words, address, bits, faults, j))
+      }
+
       for k in 0..16 {
+        invariant every j in 0..16 {
+          has_read(
+            @row(at + j),
+            if j < k { place + 1 } else { place },
+            ending,
+            lane(words, address, bits, faults, j),
+          )
+        }
+
+        spec before = lane(words, address, bits, faults, k)
         octet = first_octet(words[0][k], if place < 3 { '.' } else { ending })
         address[k] = (address[k] <<% 8) | octet.value
         bits[k] = bits[k] +% (32 - octet.spare_bits)
@@ -146,10 +210,23 @@ pub simd fn Rows.parse(edit self, count: Count, ending: u8, edit addresses: [Add
         words[0][k] = shifted(words[0][k], words[1][k], octet.spare_bits)
         words[1][k] = shifted(words[1][k], words[2][k], octet.spare_bits)
         words[2][k] = shifted(words[2][k], words[3][k], octet.spare_bits)
+        proof octet_is_read(
+          @row(at + k),
+          place,
+          ending,
+          before,
+          octet,
+          lane(words, address, bits, faults, k),
+        )
       }
     }
 
     for k in 0..16 {
+      invariant every row in 0..at + k {
+        @widths[row] == 0 or starts_with_address(@row(row), addresses[row], @widths[row], ending)
+      }
+
+      proof address_is_read(@row(at + k), ending, lane(words, address, bits, faults, k))
       addresses[at + k] = address[k]
       @widths[at + k] = Width(if faults[k] == 0 { (bits[k] / 8) -% 1 } else { 0 })
     }
@@ -158,6 +235,10 @@ pub simd fn Rows.parse(edit self, count: Count, ending: u8, edit addresses: [Add
 
 // Returns whether any of the first `count` rows was refused.
 pub simd fn Rows.has_refused(self, count: Count) -> Bool {
+  claim if not result {
+    every row in 0..count { @widths[row] != 0 }
+  }
+
   var narrowest: u8 = row_size
   for row in 0..count { narrowest = min(narrowest, @widths[row]) }
   narrowest == 0
@@ -170,6 +251,9 @@ type SpareBits = u32 where it <= 16
 data Octet { value: u32, spare_bits: SpareBits, faults: u32 }
 
 inline fn first_octet(word: u32, ending: u8) -> Octet {
+  claim if result.faults == 0 { is_octet(word, ending, result) } by bits
+  claim result.spare_bits % 8 == 0
+
   // This turns digits into their values. Bit 4 is then set in each of the endings.
   bytes = word ^ 0x3030_3030
   has_one_digit = (bytes & 0x1000) != 0
@@ -187,5 +271,7 @@ inline fn first_octet(word: u32, ending: u8) -> Octet {
 
 // Returns the spare bits of `low`, with the start of `high` after them.
 inline fn shifted(low: u32, high: u32, spare_bits: SpareBits) -> u32 {
+  claim result == u32.wrap(((u64(high) << 32) | u64(low)) >> (32 - spare_bits))
+
   ((low >> 16) >> Int(16 - spare_bits)) | (high <<% Int(spare_bits))
 }
