@@ -26,6 +26,21 @@ pub data Rows {
   widths: [Width; capacity] = [0; capacity],
 }
 
+// The text from a line on splits into that line, and then the rest.
+pub proof fn line_is_next_part(text: [u8], start: Int, end: Int, parts: [[u8]], number: Int) {
+  require is_line(text, start, end),
+    0 <= number <= parts.size,
+    text[start..].parts('\n') == parts[number..]
+  claim number + 1 < parts.size and parts[number] == text[start..end - 1]
+  claim text[end..].parts('\n') == parts[number + 1..]
+
+  prove text[start..] == text[start..end - 1] + ['\n'] + text[end..]
+
+  parts_join(text[start..end - 1], '\n', text[end..])
+  prove parts[number..] == [text[start..end - 1]] + text[end..].parts('\n')
+  prove parts[number..][0] == parts[number] and parts[number..][1..] == parts[number + 1..]
+}
+
 pub fn Lines.new() -> Lines {
   claim result.end() == 0
 

@@ -1,34 +1,40 @@
 // Reads a table just as notation.parse_table does, but takes a shortcut for each line that's only a
 // range, a space and an RP.
+must not panic
+
+part proofs/table_reader
+
 import ./batch { capacity }
 import ./election { Candidate }
-import ./lines { Lines, Rows }
+import ./lines { Lines, Rows, is_line, copy_is_faithful, line_is_next_part, starts_with_address }
 import ./notation
 import ./ranges { Address, PrefixLength, Range }
 
 pub fn parse_table(text: [u8]) -> List<Candidate> {
-  tested claim same as notation.parse_table
+  claim same as notation.parse_table
 
   body = text.strip_prefix(notation.byte_order_mark) else text
   var candidates = List<Candidate>(), lines = Lines.new(), lines_before = 0
-  var range_rows = Rows {}, firsts = [Address(0); capacity], lengths = [u8(0); capacity]
-  var rp_rows = Rows {}, rps = [Address(0); capacity]
+  var shortcut = Shortcut {}
+  spec all = notation.lines_of(text)
+  prove all == body.parts('\n')
   while lines.advance(body) {
-    for line in 0..lines.count { range_rows.set(line, body, lines.start(line)) }
-    range_rows.parse(lines.count, '/', edit firsts)
-    for line in 0..lines.count {
-      length_at = lines.start(line) + range_rows.widths[line] + 1
-      (length, width) = read_length(body.le32(length_at) else 0)
-      lengths[line] = length
-      rp_rows.set(line, body, length_at + width)
-    }
+    invariant 0 <= lines_before <= lines.end() <= body.size and lines_before < all.size
+    invariant body[lines.end()..].parts('\n') == all[lines_before..]
+    invariant candidates == notation.parse_table.after(lines_before).candidates
 
-    rp_rows.parse(lines.count, '\n', edit rps)
+    shortcut.read(body, lines)
     for line in 0..lines.count {
-      if range_rows.widths[line] != 0
-          and rp_rows.widths[line] != 0
-          and range_at(firsts[line], lengths[line]) is some(range) {
-        candidates.push(Candidate { range, rp: rps[line] })
+      spec number = lines_before + line
+
+      invariant number <= lines.start(line) <= body.size and number < all.size
+      invariant body[lines.start(line)..].parts('\n') == all[number..]
+      invariant candidates == notation.parse_table.after(number).candidates
+
+      proof line_is_next_part(body, lines.start(line), lines.start(line + 1), all, number)
+      if shortcut.entry(line) is some(candidate) {
+        prove notation.entries_on(all[number]) == [candidate]
+        candidates.push(candidate)
       } else {
         notation.add_line(edit candidates, lines.get(body, line), lines_before + line + 1)
       }
@@ -37,8 +43,80 @@ pub fn parse_table(text: [u8]) -> List<Candidate> {
     lines_before += lines.count
   }
 
+  proof parts_one(body[lines.start(0)..], '\n')
+  prove all.size == lines_before + 1 and all[lines_before] == body[lines.start(0)..]
   notation.add_line(edit candidates, body[lines.start(0)..], lines_before + 1)
   candidates
+}
+
+// What the vector parser made of each part of a batch of lines.
+type Shortcut {
+  range_rows: Rows = Rows {},
+  firsts: [Address; capacity] = [0; capacity],
+  lengths: [u8; capacity] = [0; capacity],
+  rp_rows: Rows = Rows {},
+  rps: [Address; capacity] = [0; capacity],
+}
+
+inline fn Shortcut.read(edit self, text: [u8], lines: Lines) {
+  proved require lines.are_in(text)
+  claim every line in 0..lines.count {
+    if @entry(line) is some(candidate) { notation.entries_on(lines.get(text, line)) == [candidate] }
+  }
+
+  for line in 0..lines.count {
+    invariant every n in 0..line { @range_rows.has_copy(n, text, lines.start(n)) }
+
+    @range_rows.set(line, text, lines.start(line))
+  }
+
+  spec copied = @range_rows
+  @range_rows.parse(lines.count, '/', edit @firsts)
+  prove every n in 0..lines.count {
+    @range_rows.widths[n] == 0
+      or starts_with_address(text[lines.start(n)..], @firsts[n], @range_rows.widths[n], '/')
+  } by {
+    if @range_rows.widths[n] != 0 {
+      copy_is_faithful(copied, n, text, lines.start(n), @firsts[n], @range_rows.widths[n], '/')
+    }
+  }
+
+  for line in 0..lines.count {
+    invariant every n in 0..line { @has_rest(n, text, lines.start(n)) }
+
+    length_at = lines.start(line) + @range_rows.widths[line] + 1
+    (length, width) = read_length(text.le32(length_at) else 0)
+    @lengths[line] = length
+    @rp_rows.set(line, text, length_at + width)
+  }
+
+  spec unparsed = self
+  @rp_rows.parse(lines.count, '\n', edit @rps)
+  prove every n in 0..lines.count {
+    if @entry(n) is some(candidate) { notation.entries_on(lines.get(text, n)) == [candidate] }
+  } by {
+    if @entry(n) is some(candidate) {
+      length_at = lines.start(n) + @range_rows.widths[n] + 1
+      rp_at = length_at + length_in(text, length_at).1
+      copy_is_faithful(unparsed.rp_rows, n, text, rp_at, @rps[n], @rp_rows.widths[n], '\n')
+      usual_line_has_entry(
+        text,
+        lines.start(n),
+        length_at,
+        rp_at + @rp_rows.widths[n],
+        lines.start(n + 1),
+        candidate,
+      )
+    }
+  }
+}
+
+// Returns a line's entry, or none if the line is left to the plain parser.
+inline fn Shortcut.entry(self, line: Size) -> Candidate? {
+  require line < capacity
+
+  if @range_rows.widths[line] == 0 or @rp_rows.widths[line] == 0 { return none }
+  Candidate { range: try range_at(@firsts[line], @lengths[line]), rp: @rps[line] }
 }
 
 // If the word's bytes start with one or two digits and a space, this returns the number, and the
