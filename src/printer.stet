@@ -2,10 +2,13 @@
 //
 // Vector code works out three digits for every octet. One shuffle for each address then drops the
 // leading zeros, and puts in the dots.
+part proofs/printer
+
 import cpu/simd512
 import ./batch { Batch, capacity, no_range }
 import ./lines { Rows, Width, row_size }
-import ./ranges { Address }
+import ./notation
+import ./ranges { Address, PrefixLength, Range }
 import ./stream { Output }
 
 // A line has at most 51 bytes, and whole rows are stored even where less is needed.
@@ -36,9 +39,14 @@ const dot_at = 13
 
 // For each shape, where in a row each byte of the text comes from. The text starts with a space.
 fn sources_of(shape: Int) -> List<u8> {
+  proved require 0 <= shape < 256
+  claim result == sources_for(shape) and result.size <= row_size
+
   var sources = List<u8>()
   if shape == absent { return sources }
   for octet in reverse 0..4 {
+    invariant sources == sources_from(shape, octet)
+
     sources.push(if octet == 3 { space_at } else { dot_at })
     extra_digits = min((shape >> (2 * octet)) & 3, 2)
     for word in 2 - extra_digits..3 { sources.push(u8(4 * word + octet)) }
@@ -49,34 +57,52 @@ fn sources_of(shape: Int) -> List<u8> {
 
 // `endings` has the end of a line for each prefix length, with its width in the last byte.
 type Tables { shuffles: [[u8; row_size]; 256], widths: [Width; 256], endings: [u64; 256] }
+  claim every shape in 0..256 { @shuffles[shape][..@widths[shape]] == sources_for(shape) }
+  claim every length in 0..=no_range { is_ending(@endings[length], length) }
 
 // These are one value, so that the printing loop needs just one register for them.
 const tables = Tables.new()
 
 fn Tables.new() -> Tables {
-  var made = Tables { shuffles: [[0; row_size]; 256], widths: [0; 256], endings: [0; 256] }
+  var shuffles = [[u8(0); row_size]; 256], widths = [Width(0); 256], endings = [u64(0); 256]
   for shape in 0..256 {
+    invariant every done in 0..shape { shuffles[done][..widths[done]] == sources_for(done) }
+
     sources = sources_of(shape)
-    made.shuffles[shape][..sources.size].copy_from(sources)
-    made.widths[shape] = Width(sources.size)
+    shuffles[shape][..sources.size].copy_from(sources)
+    widths[shape] = Width(sources.size)
   }
 
-  for length in 0..=no_range {
+  for length in 0..no_range + 1 {
+    invariant every done in 0..length { is_ending(endings[done], done) }
+
     text = if length == no_range { " none\n" } else { "/{length}\n" }
-    made.endings[length] = text.bytes.load_le64_padded() | (u64(text.size) << 56)
+    proof ending_is_packed(text, length)
+    endings[length] = text.bytes.load_le64_padded() | (u64(text.size) << 56)
   }
 
-  made
+  Tables { shuffles, widths, endings }
 }
 
 pub fn Printer.new() -> Printer { Printer {} }
 
 // Adds a line to `output` for each group of the batch, whose own text is in `groups`.
 pub simd fn Printer.print(edit self, batch: Batch, groups: Rows, edit output: Output) {
+  proved require every at in 0..batch.count {
+    batch.lengths[at] <= no_range
+      and groups.row(at)[..groups.widths[at]] == ip_dotted(batch.groups[at])
+  }
+
+  claim output.bytes() == (old output).bytes() + lines_for(batch, batch.count)
+  claim never panics
+
   simd512.enable()
   for at in 0..batch.count {
+    invariant every i in 0..at { is_first(@firsts[i], batch.groups[i], batch.lengths[i]) }
+
     host_bits = u32(0xffff_ffff) >> Int(min(batch.lengths[at], 31))
     @firsts[at] = batch.groups[at] & if batch.lengths[at] >= 32 { 0xffff_ffff } else { ~host_bits }
+    proof mask_gives_first(@firsts[at], batch.groups[at], batch.lengths[at])
   }
 
   @rp_digits.set(batch.rps, batch)
@@ -84,26 +110,74 @@ pub simd fn Printer.print(edit self, batch: Batch, groups: Rows, edit output: Ou
   output.add(batch.count * line_room, (edit room) => {
     var size: Size = 0
     for at in 0..batch.count {
-      edit line = room[size..size + line_room]
-      line[..row_size].copy_from(groups.text[at * row_size..][..row_size])
-      rp_at = Int(groups.widths[at])
-      range_at = rp_at + @rp_digits.write(at, edit line[rp_at..rp_at + row_size])
-      ending_at = range_at + @first_digits.write(at, edit line[range_at..range_at + row_size])
-      ending = tables.endings[batch.lengths[at]]
-      line.store_le64(ending_at, ending)
-      size += ending_at + Int(ending >> 56)
+      invariant size <= at * line_room and room[..size] == lines_for(batch, at)
+
+      size += @write_line(batch, groups, at, edit room[size..size + line_room])
     }
 
     size
   })
 }
 
+// Adds the line for each of the first `count` groups.
+pub spec fn lines_for(batch: Batch, count: Int) -> [u8] {
+  require count <= batch.count, every at in 0..count { batch.lengths[at] <= no_range }
+  decreases count
+
+  if count <= 0 { return [] }
+  lines_for(batch, count - 1)
+    + notation.line_for(batch.groups[count - 1], batch.answer(Size(count - 1)))
+    + "\n"
+}
+
+// Writes one group's line, and returns its size.
+inline fn Printer.write_line(self, batch: Batch, groups: Rows, at: Size, edit line: [u8]) -> Size {
+  require line.size == line_room
+  proved require at < batch.count and batch.lengths[at] <= no_range
+  proved require groups.row(at)[..groups.widths[at]] == ip_dotted(batch.groups[at])
+  proved require is_first(@firsts[at], batch.groups[at], batch.lengths[at])
+  proved require @rp_digits.holds(at, batch.rps[at], batch.lengths[at])
+  proved require @first_digits.holds(at, @firsts[at], batch.lengths[at])
+  claim result <= line_room
+    and line[..result] == notation.line_for(batch.groups[at], batch.answer(at)) + "\n"
+
+  spec length = batch.lengths[at]
+  line[..row_size].copy_from(groups.text[at * row_size..][..row_size])
+  rp_at = Int(groups.widths[at])
+  prove line[..rp_at] == ip_dotted(batch.groups[at])
+  proof digits_spell_address(@rp_digits, at, batch.rps[at], length)
+  proof digits_spell_address(@first_digits, at, @firsts[at], length)
+  range_at = rp_at + @rp_digits.write(at, edit line[rp_at..rp_at + row_size])
+  prove line[..range_at] == ip_dotted(batch.groups[at]) + @rp_digits.text(at)
+  ending_at = range_at + @first_digits.write(at, edit line[range_at..range_at + row_size])
+  prove line[..ending_at]
+    == ip_dotted(batch.groups[at]) + @rp_digits.text(at) + @first_digits.text(at)
+  spec start = line[..ending_at]
+  ending = tables.endings[batch.lengths[at]]
+  prove is_ending(ending, length)
+  line.store_le64(ending_at, ending)
+  prove every k in 0..8 { line[ending_at + k] == byte_of(ending, k) }
+  prove line[..ending_at] == start
+  prove line[ending_at..ending_at + Int(ending >> 56)] == ending_for(length)
+  prove line[..ending_at + Int(ending >> 56)] == start + ending_for(length)
+  ending_at + Int(ending >> 56)
+}
+
 inline fn Digits.set(edit self, addresses: [Address; capacity], batch: Batch) {
+  claim every at in 0..batch.count { @holds(at, addresses[at], batch.lengths[at]) }
+
   for block in 0..batch.count.ceil_div(16) {
+    invariant every i in 0..block * 16 { has_digits(@rows, i, addresses[i]) }
+    invariant every i in 0..block * 16 { @shapes[i] == shape_for(addresses[i], batch.lengths[i]) }
+
     at = block * 16
     var hundreds = [u32(0); 16], tens = [u32(0); 16], ones = [u32(0); 16], shapes = [u32(0); 16]
     for k in 0..16 {
+      invariant every j in 0..k { are_digits(hundreds[j], tens[j], ones[j], addresses[at + j]) }
+      invariant every j in 0..k { shapes[j] == shape_of(addresses[at + j]) }
+
       address = addresses[at + k]
+      proof octets_are_divided(address)
       by_10 = divide_octets(address, 205, 11)
       by_100 = divide_octets(address, 41, 12)
       hundreds[k] = by_100 | 0x3030_3030
@@ -115,10 +189,17 @@ inline fn Digits.set(edit self, addresses: [Address; capacity], batch: Batch) {
     }
 
     for k in 0..16 {
+      invariant every i in 0..at + k { has_digits(@rows, i, addresses[i]) }
+
+      spec before = @rows
       @rows.store_le32((at + k) * row_size, hundreds[k])
       @rows.store_le32((at + k) * row_size + 4, tens[k])
       @rows.store_le32((at + k) * row_size + 8, ones[k])
       @rows.store_le32((at + k) * row_size + space_at, (u32('.') << 8) | u32(' '))
+      prove has_digits(@rows, at + k, addresses[at + k])
+      prove every i in 0..at + k { has_digits(@rows, i, addresses[i]) } by {
+        prove @rows[i * row_size..(i + 1) * row_size] == before[i * row_size..(i + 1) * row_size]
+      }
     }
 
     for k in 0..16 {
@@ -141,6 +222,8 @@ inline fn nonzero_bytes(bytes: u32) -> u32 { ((bytes +% 0x7f7f_7f7f) >> 7) & 0x0
 // Writes a space and an address, and returns their width.
 inline fn Digits.write(self, at: Size, edit into: [u8]) -> Width {
   require into.size == row_size
+  proved require at < capacity
+  claim into[..result] == @text(at)
 
   shape = @shapes[at]
   var digits = [u8(0); row_size], sources = [u8(0); row_size], text = [u8(0); row_size]
