@@ -1,18 +1,18 @@
 // Turns lines of groups into lines of answers.
-import ./batch { Batch }
+import ./batch { Batch, Finder }
 import ./lines { Lines, Rows }
 import ./notation { BadLine }
 import ./printer { Printer }
 import ./stream { Output }
 
 // Adds the answer for each line of the text to `output`, as far as the first bad one, and returns
-// the number of lines. The text ends with LF, and `find` answers a batch.
-pub fn answer_lines(text: [u8], edit output: Output, find: fn(edit Batch)) -> Int {
+// the number of lines. The text ends with LF.
+pub fn answer_lines(text: [u8], edit output: Output, finder: any Finder) -> Int {
   var lines = Lines.new(), rows = Rows {}, batch = Batch {}, printer = Printer.new()
   var lines_before = 0
   while lines.advance(text) {
     bad = read_groups(text, lines, edit rows, edit batch)
-    find(edit batch)
+    finder.find(edit batch)
     printer.print(batch, rows, edit output)
     if bad is some(line) { fail BadLine { ..line, number: lines_before + line.number } }
     lines_before += lines.count

@@ -10,8 +10,14 @@ fn made_up_answer(group: Address) -> Candidate? {
   Candidate { range: Range.around(group, length), rp: group.rotate_left(8) ^ 0x0064_0a00 }
 }
 
-fn find_made_up(edit batch: Batch) {
-  for at in 0..batch.count { set_answer(edit batch, at, made_up_answer(batch.groups[at])) }
+type MadeUp {}
+
+MadeUp is Finder {
+  spec fn answer_for(self, group: Address) -> Candidate? { made_up_answer(group) }
+
+  fn find(self, edit batch: Batch) {
+    for at in 0..batch.count { set_answer(edit batch, at, made_up_answer(batch.groups[at])) }
+  }
 }
 
 // The plain version, which takes a line at a time.
@@ -31,7 +37,7 @@ fn plain_answer_lines(text: [u8], edit output: List<u8>) -> Int {
 
 fn expect_plain_answers(text: Str) {
   var output = Output.new(), expected = List<u8>()
-  outcome = (answer_lines(text, edit output, find_made_up), true) catch bad { (bad.number, false) }
+  outcome = (answer_lines(text, edit output, MadeUp {}), true) catch bad { (bad.number, false) }
   expect outcome
     == ((plain_answer_lines(text, edit expected), true) catch bad { (bad.number, false) })
 

@@ -34,3 +34,14 @@ pub fn Batch.answer(self, at: Size) -> Candidate? {
   if @lengths[at] == no_range { return none }
   Candidate { range: Range.around(@groups[at], PrefixLength(@lengths[at])), rp: @rps[at] }
 }
+
+// A way to answer batches: the trie, or the scan.
+pub trait Finder {
+  spec answer_for(self, group: Address) -> Candidate?
+
+  find(self, edit batch: Batch)
+    claim batch.count == old batch.count and batch.groups == old batch.groups
+    claim every at in 0..batch.count {
+      batch.lengths[at] <= no_range and batch.answer(at) == @answer_for(batch.groups[at])
+    }
+}

@@ -8,7 +8,7 @@ part proofs/batch_scan
 
 import masks
 import cpu/simd512
-import ./batch { Batch, capacity, no_range }
+import ./batch { Batch, Finder, capacity, no_range }
 import ./election { Candidate }
 import ./ranges { Address, PrefixLength, Range }
 
@@ -16,7 +16,7 @@ const block_size = 64
 
 // The table in its own order, with each field of a block's candidates side by side.
 pub type Columns { blocks: List<Block>, pub readonly table: ProofOnly<List<Candidate>> }
-  claim @blocks.size == @table.size.ceil_div(block_size)
+  claim @table.size <= Size.max_items() and @blocks.size == @table.size.ceil_div(block_size)
   claim every at, block in @blocks { block.holds(@table, at * block_size) }
 
 // A range contains a group if the group's bits under its mask are its first address. So the spare
@@ -157,6 +157,20 @@ pub simd fn Columns.scan(self, edit batch: Batch) {
     proof leader_is_elected(@table, @blocks.size * block_size, batch.groups[at])
     batch.lengths[at] = u8(if leaders.lengths[at] < 0 { no_range } else { leaders.lengths[at] })
     batch.rps[at] = Address.wrap(leaders.ties[at])
+  }
+}
+
+pub Columns is Finder {
+  spec fn answer_for(self, group: Address) -> Candidate? { election.scan(@table, group) }
+
+  fn find(self, edit batch: Batch) {
+    @scan(edit batch)
+    prove every at in 0..batch.count {
+      batch.answer(at) == election.scan(@table, batch.groups[at])
+    } by {
+      group = batch.groups[at]
+      election.one_answer(batch.answer(at), election.scan(@table, group), @table, group)
+    }
   }
 }
 

@@ -6,7 +6,7 @@
 import cli
 import io
 import ./answers
-import ./batch { Batch }
+import ./batch { Batch, Finder }
 import ./batch_scan { Columns }
 import ./bench
 import ./election { Candidate }
@@ -44,17 +44,17 @@ fn load(table: Path) -> List<Candidate> {
 }
 
 // Prints the answer for each operand, or if there are none, for each line of standard input.
-fn answer_groups(operands: [Text], find: concurrent fn(edit Batch)) {
+fn answer_groups(operands: [Text], finder: any Finder) {
   for operand in operands {
     group = notation.parse_group(operand) catch _ { fail Failure.bad_operand(operand) }
     var batch = Batch.of([group])
-    find(edit batch)
+    finder.find(edit batch)
     Console.print(notation.answer_line(group, batch.answer(0)))
   }
 
   if not operands.is_empty() { return }
   stream.convert_lines((text, edit output) => {
-    answers.answer_lines(text, edit output, find)
+    answers.answer_lines(text, edit output, finder)
   }) catch notation.BadLine(bad) {
     fail Failure.bad_input(bad)
   }
@@ -62,11 +62,9 @@ fn answer_groups(operands: [Text], find: concurrent fn(edit Batch)) {
 
 fn lookup(take candidates: List<Candidate>, operands: [Text], options: LookupOptions) {
   if options.scan {
-    columns = Columns.new(candidates)
-    answer_groups(operands, (edit batch) => columns.scan(edit batch))
+    answer_groups(operands, Columns.new(candidates))
   } else {
-    set = RpSet.new(candidates)
-    answer_groups(operands, (edit batch) => set.answer(edit batch))
+    answer_groups(operands, RpSet.new(candidates))
   }
 }
 

@@ -6,7 +6,7 @@ part proofs/rp_set
 import masks
 import cpu/simd
 import cpu/simd512
-import ./batch { Batch, capacity, no_range }
+import ./batch { Batch, Finder, capacity, no_range }
 import ./election { Candidate }
 import ./ranges { Address, PrefixLength, Range }
 import ./trie { Trie }
@@ -209,6 +209,12 @@ pub simd fn RpSet.answer(self, edit batch: Batch) {
   } by {
     begun_is_answered(self, batch, at)
   }
+}
+
+pub RpSet is Finder {
+  spec fn answer_for(self, group: Address) -> Candidate? { @lookup(group) }
+
+  fn find(self, edit batch: Batch) { @answer(edit batch) }
 }
 
 // Returns the winner among this quad and the rest of its range's.
