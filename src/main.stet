@@ -11,6 +11,7 @@ import ./batch_scan { Columns }
 import ./bench
 import ./election { Candidate }
 import ./notation
+import ./ranges { Address }
 import ./rp_set { RpSet }
 import ./stream
 import ./table_reader
@@ -39,12 +40,23 @@ Command is cli.Cli
 type Failure = bad_table(notation.BadLine) | bad_input(notation.BadLine) | bad_operand(Text)
 
 fn load(table: Path) -> List<Candidate> {
+  claim if succeeds {
+    any io.read(from, _) returned text { from == table and notation.is_table(text, result) }
+  }
+
   text = io.read(table)
   table_reader.parse_table(text) catch bad { fail Failure.bad_table(bad) }
 }
 
 // Prints the answer for each operand, or if there are none, for each line of standard input.
 fn answer_groups(operands: [Text], finder: any Finder) {
+  claim before Console.print(line) {
+    any operand in operands {
+      notation.address_in(operand) is some(group)
+        and line == notation.line_for(group, finder.answer_for(group))
+    }
+  }
+
   for operand in operands {
     group = notation.parse_group(operand) catch _ { fail Failure.bad_operand(operand) }
     var batch = Batch.of([group])
@@ -61,11 +73,19 @@ fn answer_groups(operands: [Text], finder: any Finder) {
 }
 
 fn lookup(take candidates: List<Candidate>, operands: [Text], options: LookupOptions) {
+  // Whichever way is chosen, it has the plain scan's answers for this table.
+  claim before answer_groups<RpSet>(_, set) { agrees_with_scan(set, old candidates) }
+  claim before answer_groups<Columns>(_, columns) { agrees_with_scan(columns, old candidates) }
+
   if options.scan {
     answer_groups(operands, Columns.new(candidates))
   } else {
     answer_groups(operands, RpSet.new(candidates))
   }
+}
+
+spec fn agrees_with_scan(finder: any Finder, table: [Candidate]) -> Bool {
+  every group: Address { finder.answer_for(group) == election.scan(table, group) }
 }
 
 fn run_bench(candidates: [Candidate], options: BenchOptions) {

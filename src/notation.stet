@@ -21,8 +21,7 @@ pub data BadLine { number: Int, problem: Problem }
 // One bad line refuses the whole table. A router that skipped it would disagree with the others.
 pub fn parse_table(text: [u8]) -> List<Candidate> {
   spec lines = lines_of(text)
-  claim succeeds == every line in lines { is_good_line(line) }
-  claim if succeeds { result == lines.flat_map(line => entries_on(line)) }
+  claim if succeeds { is_table(text, result) }
   claim if fails bad {
     lines.find_where(line => not is_good_line(line)) == bad.number - 1
   }
@@ -30,13 +29,22 @@ pub fn parse_table(text: [u8]) -> List<Candidate> {
   without_mark = text.strip_prefix(byte_order_mark) else text
   var candidates = List<Candidate>()
   for index, line in without_mark.split('\n').list() {
-    invariant every i in 0..index { is_good_line(lines[i]) }
-    invariant candidates == lines[..index].flat_map(each => entries_on(each))
+    invariant has_entries(lines[..index], candidates)
 
     add_line(edit candidates, line, index + 1)
   }
 
   candidates
+}
+
+// Every line is good, and these are their entries, in order.
+pub spec fn is_table(text: [u8], candidates: [Candidate]) -> Bool {
+  has_entries(lines_of(text), candidates)
+}
+
+pub spec fn has_entries(lines: [[u8]], candidates: [Candidate]) -> Bool {
+  (every line in lines { is_good_line(line) })
+    and candidates == lines.flat_map(line => entries_on(line))
 }
 
 pub spec fn lines_of(text: [u8]) -> [[u8]] {

@@ -12,6 +12,7 @@ import ./ranges { Address, PrefixLength, Range }
 
 pub fn parse_table(text: [u8]) -> List<Candidate> {
   claim same as notation.parse_table
+  claim if succeeds { notation.is_table(text, result) }
 
   body = text.strip_prefix(notation.byte_order_mark) else text
   var candidates = List<Candidate>(), lines = Lines.new(), lines_before = 0
@@ -22,6 +23,7 @@ pub fn parse_table(text: [u8]) -> List<Candidate> {
     invariant 0 <= lines_before <= lines.end() <= body.size and lines_before < all.size
     invariant body[lines.end()..].parts('\n') == all[lines_before..]
     invariant candidates == notation.parse_table.after(lines_before).candidates
+    invariant notation.has_entries(all[..lines_before], candidates)
 
     shortcut.read(body, lines)
     for line in 0..lines.count {
@@ -30,6 +32,7 @@ pub fn parse_table(text: [u8]) -> List<Candidate> {
       invariant number <= lines.start(line) <= body.size and number < all.size
       invariant body[lines.start(line)..].parts('\n') == all[number..]
       invariant candidates == notation.parse_table.after(number).candidates
+      invariant notation.has_entries(all[..number], candidates)
 
       proof line_is_next_part(body, lines.start(line), lines.start(line + 1), all, number)
       if shortcut.entry(line) is some(candidate) {
