@@ -40,6 +40,8 @@ type Leaders { lengths: [i8; capacity] = [-1; capacity], ties: [u64; capacity] =
 
 pub fn Columns.new(candidates: [Candidate]) -> Columns {
   claim result.table == candidates
+  claim never panics
+  claim terminates
 
   var blocks = List.filled(candidates.size.ceil_div(block_size), Block {})
   for at, candidate in candidates {
@@ -72,6 +74,7 @@ pub simd fn Columns.scan(self, edit batch: Batch) {
       and election.is_elected(batch.answer(at), @table, batch.groups[at])
   }
 
+  claim never panics
   claim terminates
 
   simd512.enable()

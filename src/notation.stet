@@ -26,6 +26,9 @@ pub fn parse_table(text: [u8]) -> List<Candidate> {
     lines.find_where(line => not is_good_line(line)) == bad.number - 1
   }
 
+  claim never panics
+  claim terminates
+
   without_mark = text.strip_prefix(byte_order_mark) else text
   var candidates = List<Candidate>()
   for index, line in without_mark.split('\n').list() {

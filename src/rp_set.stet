@@ -31,6 +31,10 @@ pub fn RpSet.new(take candidates: List<Candidate>) -> RpSet {
     election.is_elected(result.lookup(group), old candidates, group)
   }
 
+  // The recursion is four calls deep at most, which `must not panic` checks.
+  claim never panics except ["deep recursion"]
+  claim terminates
+
   candidates.sort_by_int(candidate => candidate.range.order())
   var entries = List<trie.Entry>(), pairs: List<u64> = [0, 0], is_last: List<Bool> = [true]
   var rps = List<Address>()

@@ -1,4 +1,6 @@
 // Turns the lines of standard input into standard output, a block at a time, on several cores.
+must only panic explicitly
+
 import cores
 import io
 import system
@@ -82,12 +84,16 @@ pub fn convert_lines(
         (block, outcome) = take converted
         print(block)
         match outcome {
-          :lines(count) => lines_before += count
-          :stopped(bad) => fail BadLine { ..bad, number: lines_before + bad.number }
+          :lines(count) => lines_before = line_total(lines_before, count)
+          :stopped(bad) => fail BadLine { ..bad, number: line_total(lines_before, bad.number) }
         }
       },
     )
   }
+}
+
+fn line_total(before: Int, more: Int) -> Int {
+  before.checked_add(more) else panic("the input has fewer than 2^63 lines")
 }
 
 fn print(take block: Block) {
@@ -102,6 +108,8 @@ fn print(take block: Block) {
 
 // Returns the lines that have arrived, as soon as there is one.
 fn Input.next(edit self) -> Block? {
+  claim if succeeds and result is some(block) { has_whole_lines(block.text, block.size) }
+
   if @has_ended { return none }
   :ok(spare) = block_returned.wait_for_item(() => Spares.take_one()) else fail read_error(:canceled)
 
@@ -121,6 +129,8 @@ fn Input.next(edit self) -> Block? {
 
 // Puts whole lines at the start of `text`, and returns their size.
 fn Input.read_lines(edit self, edit text: List<u8>) -> Size {
+  claim if succeeds { has_whole_lines(text, result) }
+
   var filled = @unfinished.size
   text.grow_to(filled, 0)
   text[..filled].copy_from(@unfinished)
@@ -141,8 +151,13 @@ fn Input.read_lines(edit self, edit text: List<u8>) -> Size {
   filled + 1
 }
 
+spec fn has_whole_lines(text: [u8], size: Int) -> Bool { size == 0 or text.get(size - 1) == '\n' }
+
 // Returns how many bytes it read, or none at the end of the input.
 fn read_into(edit buffer: [u8]) -> Int? {
+  require buffer.size > 0
+  claim if succeeds and result is some(size) { 1 <= size <= buffer.size }
+
   match Stdin.read_into(edit buffer) {
     :ok(size) => size
     :closed => none

@@ -13,6 +13,8 @@ import ./ranges { Address, PrefixLength, Range }
 pub fn parse_table(text: [u8]) -> List<Candidate> {
   claim same as notation.parse_table
   claim if succeeds { notation.is_table(text, result) }
+  claim never panics
+  claim terminates
 
   body = text.strip_prefix(notation.byte_order_mark) else text
   var candidates = List<Candidate>(), lines = Lines.new(), lines_before = 0

@@ -85,6 +85,7 @@ simd fn Builder.fill(edit self, edit children: [Slot], depth: Int, end: Int) {
   proved require every below in depth..3 { 0 < @levels[below].size <= start + 1 }
   claim @entries == old @entries and next_start(@entries, @next) >= end
   claim old @next <= @next <= @entries.size
+  claim terminates
   claim has_labels(@levels, children, depth, end, @entries, @next)
   claim are_inside(@entries, old @next, @next, start, end)
   claim has_grown(@levels, old @levels)
@@ -100,6 +101,7 @@ simd fn Builder.fill(edit self, edit children: [Slot], depth: Int, end: Int) {
   // The nodes so far are all for addresses before this.
   spec var done = start
   while @entries.get(@next) is some(entry) and entry.range.first < end {
+    decreases @entries.size - @next
     invariant @entries == old @entries and old @next <= @next <= @entries.size
     invariant children.size == child_count(depth)
     invariant start <= done <= end and done % span(depth) == 0
