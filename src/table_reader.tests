@@ -46,3 +46,19 @@ test "a bad line has its number in the whole table" {
 
   panic("it should have failed")
 }
+
+// The proofs would also pass if the shortcut left every line to the plain parser, which is slower.
+test "the shortcut reads every line that's written in the usual way" (candidates: List<Candidate>) {
+  entries = candidates.first_items(capacity)
+  text = entries
+    .map(entry => {
+      first = notation.address_text(entry.range.first)
+      "{first}/{entry.range.length} {notation.address_text(entry.rp)}\n"
+    })
+    .join("")
+
+  var lines = Lines.new(), shortcut = Shortcut {}
+  _ = lines.advance(text)
+  shortcut.read(text, lines)
+  for line, entry in entries { expect shortcut.entry(line) == entry }
+}

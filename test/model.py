@@ -1,0 +1,89 @@
+#!/usr/bin/env python3
+# Compares the built program, $PROGRAM, with a model that's written from SPEC.md and shares no code
+# with it. The proofs are about the source, and this runs the processor's own vector instructions.
+import ipaddress
+import os
+import random
+import subprocess
+
+LAST = 2**32 - 1
+
+# These two RPs have the same hash for this group.
+TIED_GROUP, TIED_RPS = 0xEF010203, [0x0A008720, 0x0A0097AC]
+
+
+def hash_of(group, rp):
+    mixed = group << 32 | rp
+    mixed = (mixed ^ mixed >> 29) * 0x9E3779B97F4A7C15 % 2**64
+    mixed = (mixed ^ mixed >> 32) * 0xD6E8FEB86659FD93 % 2**64
+    return mixed >> 32
+
+
+def dotted(address):
+    return str(ipaddress.IPv4Address(address))
+
+
+def entry(address, length, rp):
+    size = 2 ** (32 - length)
+    first = address - address % size
+    return range(first, first + size), length, rp
+
+
+def answer_line(table, group):
+    ranks = [(length, hash_of(group, rp), rp, span[0]) for span, length, rp in table if group in span]
+    if not ranks:
+        return f"{dotted(group)} none"
+    length, _, rp, first = max(ranks)
+    return f"{dotted(group)} {dotted(rp)} {dotted(first)}/{length}"
+
+
+# Each octet has one, two or three digits.
+def any_address(rng):
+    return sum(rng.randrange(rng.choice([10, 100, 256])) << shift for shift in (0, 8, 16, 24))
+
+
+# The ranges nest around a few addresses, and some have more RPs than fit in one quad.
+def any_table(rng, count, shortest):
+    centers = [0, LAST] + [any_address(rng) for _ in range(3)]
+    table = [entry(TIED_GROUP, 32, rp) for rp in TIED_RPS]
+    for _ in range(count):
+        address = rng.choice(centers) ^ rng.getrandbits(rng.randint(1, 32))
+        length = rng.randint(shortest, 32)
+        for _ in range(rng.choice([1, 1, 2, 4, 5, 9])):
+            table.append(entry(address, length, rng.choice([0, LAST] + [any_address(rng)] * 8)))
+    return table
+
+
+def groups_for(rng, table):
+    groups = {TIED_GROUP} | {any_address(rng) for _ in range(200)}
+    for span, _, _ in table:
+        groups |= {(span[0] - 1) & LAST, span[0], rng.choice(span), span[-1], (span[-1] + 1) & LAST}
+    return rng.sample(sorted(groups), len(groups))
+
+
+# Most lines are left as the shortcuts expect them.
+def as_text(rng, lines):
+    forms = ["{}\n"] * 200 + ["{}\r\n", " \t{}\n", "{} # a note\n", "\n# 1.2.3.4\n{}\n"]
+    return "".join(rng.choice(forms).format(line) for line in lines).encode()
+
+
+def check(seed, count, shortest):
+    rng = random.Random(seed)
+    table = any_table(rng, count, shortest)
+    groups = groups_for(rng, table)
+    expected = [answer_line(table, group) for group in groups]
+    for options in ([], ["--scan"]):
+        rng.shuffle(table)
+        lines = [f"{dotted(span[0])}/{length} {dotted(rp)}" for span, length, rp in table]
+        with open("table", "wb") as file:
+            file.write(as_text(rng, lines))
+
+        command = [os.environ["PROGRAM"], "lookup", "table"] + options
+        output = subprocess.check_output(command, input=as_text(rng, map(dotted, groups)))
+        for got, wanted in zip(output.decode().split("\n"), expected + [""], strict=True):
+            assert got == wanted, f"seed {seed} {options}: got {got!r}, not {wanted!r}"
+
+
+assert len({hash_of(TIED_GROUP, rp) for rp in TIED_RPS}) == 1
+for seed in range(24):
+    check(seed, count=[0, 5, 40, 300][seed % 4], shortest=[0, 8, 18][seed % 3])
