@@ -30,9 +30,8 @@ pub fn answer_lines(text: [u8], edit output: Output, finder: any Finder) -> Int 
   var lines = Lines.new(), rows = Rows {}, batch = Batch {}, printer = Printer.new()
   var lines_before = 0
   while lines.advance(text) {
-    invariant 0 <= lines_before <= lines.end() <= text.size and lines_before <= all.size
+    // What's left of the text is the lines that haven't been answered.
     invariant text[lines.end()..].parts('\n') == text.parts('\n')[lines_before..]
-    invariant are_good(all[..lines_before])
     invariant output.bytes() == before + answers_to(groups_on(all[..lines_before]), finder)
     decreases text.size - lines.end()
 
@@ -51,7 +50,6 @@ pub fn answer_lines(text: [u8], edit output: Output, finder: any Finder) -> Int 
     lines_before += lines.count
   }
 
-  proof parts_one(text[lines.end()..], '\n')
   lines_before
 }
 

@@ -45,16 +45,6 @@ pub fn Columns.new(candidates: [Candidate]) -> Columns {
 
   var blocks = List.filled(candidates.size.ceil_div(block_size), Block {})
   for at, candidate in candidates {
-    invariant blocks.size == candidates.size.ceil_div(block_size)
-    invariant every b in 0..blocks.size {
-      every k in 0..block_size {
-        blocks[b].holds_at(
-          k,
-          if b * block_size + k < at { candidates[b * block_size + k] } else { none },
-        )
-      }
-    }
-
     edit block = blocks[at / block_size]
     k = at % block_size
     block.firsts[k] = candidate.range.first
@@ -102,10 +92,8 @@ pub simd fn Columns.scan(self, edit batch: Batch) {
     for at in 0..batch.count {
       invariant count <= at and is_waiting(waiting[..count], hits, at)
 
-      spec before = waiting[..count]
       waiting[count] = Place(at)
       count += Int(hits.load_le64(8 * at) != 0)
-      prove waiting[..count] == if hits_of(hits, at) != 0 { before + [Place(at)] } else { before }
     }
 
     // Each round takes every waiting group at least one candidate further.
@@ -118,7 +106,6 @@ pub simd fn Columns.scan(self, edit batch: Batch) {
         has_reached(leaders.of(at), hits_of(hits, at), @table, base, batch.groups[at])
       }
 
-      prove first_hit(hits, waiting[0]) < block_size
       var kept: Size = 0
       for turn in 0..count {
         invariant kept <= turn
@@ -131,8 +118,6 @@ pub simd fn Columns.scan(self, edit batch: Batch) {
 
         at = waiting[turn]
         spec (done, rest, old_hits) = (waiting[..kept], waiting[turn + 1..count], hits)
-        prove waiting[..kept] + waiting[turn..count] == done + [at] + rest
-        prove (done + [at] + rest)[kept] == at
         found = hits.load_le64(8 * Int(at))
         k = masks.first_set_bit(found)
         proof hit_is_taken(leaders.of(at), block, found, @table, base, batch.groups[at])
@@ -143,8 +128,6 @@ pub simd fn Columns.scan(self, edit batch: Batch) {
         waiting[kept] = at
         kept += Int(left != 0)
         proof turn_is_taken(done, at, rest, old_hits, hits, batch.count)
-        prove waiting[..kept] + waiting[turn + 1..count]
-          == if left != 0 { done + [at] + rest } else { done + rest }
       }
 
       count = kept
@@ -153,10 +136,6 @@ pub simd fn Columns.scan(self, edit batch: Batch) {
   }
 
   for at in 0..batch.count {
-    invariant every i in 0..at {
-      batch.lengths[i] <= no_range and election.is_elected(batch.answer(i), @table, batch.groups[i])
-    }
-
     proof leader_is_elected(@table, @blocks.size * block_size, batch.groups[at])
     batch.lengths[at] = u8(if leaders.lengths[at] < 0 { no_range } else { leaders.lengths[at] })
     batch.rps[at] = Address.wrap(leaders.ties[at])
@@ -182,7 +161,6 @@ inline fn Block.find_hits(self, batch: Batch, edit hits: Hits) {
 
   var firsts = [Address(0); block_size], prefixes = [u32(0); block_size]
   for k in 0..block_size { (firsts[k], prefixes[k]) = (@firsts[k], @masks[k]) }
-  prove firsts == @firsts and prefixes == @masks
 
   // Storing the bits in four parts is twice as quick as joining them.
   for at in 0..batch.count {
@@ -195,11 +173,7 @@ inline fn Block.find_hits(self, batch: Batch, edit hits: Hits) {
       }
 
       found = masks.bitmask_x16(k => (group & prefixes[16 * part + k]) == firsts[16 * part + k])
-      prove @has_part(found, part, group)
-      spec before = hits
       hits.store_le16(8 * at + 2 * part, found)
-      prove hits.load_le16(2 * (4 * at + part)) == found
-      prove every i in 0..4 * at + part { hits.load_le16(2 * i) == before.load_le16(2 * i) }
     }
   }
 

@@ -33,12 +33,6 @@ pub proof fn line_is_next_part(text: [u8], start: Int, end: Int, parts: [[u8]], 
     text[start..].parts('\n') == parts[number..]
   claim number + 1 < parts.size and parts[number] == text[start..end - 1]
   claim text[end..].parts('\n') == parts[number + 1..]
-
-  prove text[start..] == text[start..end - 1] + ['\n'] + text[end..]
-
-  parts_join(text[start..end - 1], '\n', text[end..])
-  prove parts[number..] == [text[start..end - 1]] + text[end..].parts('\n')
-  prove parts[number..][0] == parts[number] and parts[number..][1..] == parts[number + 1..]
 }
 
 pub fn Lines.new() -> Lines {
@@ -151,10 +145,6 @@ pub proof fn copy_is_faithful(
   require rows.has_copy(row, text, start), 0 <= start <= text.size, ending != 0
   require starts_with_address(rows.row(row), address, width, ending)
   claim starts_with_address(text[start..], address, width, ending)
-
-  prove rows.row(row)[width] == ending
-  prove start + width < text.size
-  prove rows.row(row)[..width] == text[start..][..width]
 }
 
 // Fills a row with the text from `start` on. If that's too short, it ends the row with a zero.
@@ -181,10 +171,6 @@ pub simd fn Rows.parse(edit self, count: Count, ending: u8, edit addresses: [Add
 
   simd512.enable()
   for block in 0..count.ceil_div(16) {
-    invariant every row in 0..block * 16 {
-      @widths[row] == 0 or starts_with_address(@row(row), addresses[row], @widths[row], ending)
-    }
-
     at = block * 16
 
     // A lane holds a row in four words, and shifts each octet out of them as it's read.
@@ -195,7 +181,6 @@ pub simd fn Rows.parse(edit self, count: Count, ending: u8, edit addresses: [Add
         has_read(@row(at + j), 0, ending, lane(words, address, bits, faults, j))
       }
 
-      proof row_is_loaded(@text, at + k, ending)
       words[0][k] = @text.load_le32((at + k) * row_size)
       words[1][k] = @text.load_le32((at + k) * row_size + 4)
       words[2][k] = @text.load_le32((at + k) * row_size + 8)

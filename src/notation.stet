@@ -185,24 +185,12 @@ pub proof fn entry_reads_back(candidate: Candidate, digits: [u8]) {
   range = first + "/" + digits
   prove every c in range { '.' <= c <= '9' }
   prove every c in rp { '.' <= c <= '9' }
-  prove line == range + " " + rp
   prove uncommented(line) == line
   two_words(range, rp)
   prove not first.has('/')
-  prove range.cut('/').0 == first and range.cut('/').1 == digits
 }
 
 proof fn two_words(a: [u8], b: [u8]) {
   require a.size > 0, b.size > 0, every c in a { c > ' ' }, every c in b { c > ' ' }
   claim (a + " " + b).word_list() == [a, b]
-
-  both = a + " " + b
-  prove both.word_start(0) == 0 and both[a.size] == ' '
-  prove both.word_end(1) == a.size
-  rest = both[a.size..]
-  prove rest == " " + b
-  prove rest.word_start(0) == 1
-  prove rest.word_end(2) == rest.size
-  prove rest[rest.size..].word_list() == []
-  prove rest.word_list() == [b]
 }

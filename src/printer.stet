@@ -45,8 +45,6 @@ fn sources_of(shape: Int) -> List<u8> {
   var sources = List<u8>()
   if shape == absent { return sources }
   for octet in reverse 0..4 {
-    invariant sources == sources_from(shape, octet)
-
     sources.push(if octet == 3 { space_at } else { dot_at })
     extra_digits = min((shape >> (2 * octet)) & 3, 2)
     for word in 2 - extra_digits..3 { sources.push(u8(4 * word + octet)) }
@@ -66,8 +64,6 @@ const tables = Tables.new()
 fn Tables.new() -> Tables {
   var shuffles = [[u8(0); row_size]; 256], widths = [Width(0); 256], endings = [u64(0); 256]
   for shape in 0..256 {
-    invariant every done in 0..shape { shuffles[done][..widths[done]] == sources_for(done) }
-
     sources = sources_of(shape)
     shuffles[shape][..sources.size].copy_from(sources)
     widths[shape] = Width(sources.size)
@@ -98,8 +94,6 @@ pub simd fn Printer.print(edit self, batch: Batch, groups: Rows, edit output: Ou
 
   simd512.enable()
   for at in 0..batch.count {
-    invariant every i in 0..at { is_first(@firsts[i], batch.groups[i], batch.lengths[i]) }
-
     host_bits = u32(0xffff_ffff) >> Int(min(batch.lengths[at], 31))
     @firsts[at] = batch.groups[at] & if batch.lengths[at] >= 32 { 0xffff_ffff } else { ~host_bits }
     proof mask_gives_first(@firsts[at], batch.groups[at], batch.lengths[at])
@@ -144,21 +138,16 @@ inline fn Printer.write_line(self, batch: Batch, groups: Rows, at: Size, edit li
   spec length = batch.lengths[at]
   line[..row_size].copy_from(groups.text[at * row_size..][..row_size])
   rp_at = Int(groups.widths[at])
-  prove line[..rp_at] == ip_dotted(batch.groups[at])
   proof digits_spell_address(@rp_digits, at, batch.rps[at], length)
   proof digits_spell_address(@first_digits, at, @firsts[at], length)
   range_at = rp_at + @rp_digits.write(at, edit line[rp_at..rp_at + row_size])
   prove line[..range_at] == ip_dotted(batch.groups[at]) + @rp_digits.text(at)
   ending_at = range_at + @first_digits.write(at, edit line[range_at..range_at + row_size])
-  prove line[..ending_at]
-    == ip_dotted(batch.groups[at]) + @rp_digits.text(at) + @first_digits.text(at)
   spec start = line[..ending_at]
   ending = tables.endings[batch.lengths[at]]
   prove is_ending(ending, length)
   line.store_le64(ending_at, ending)
   prove every k in 0..8 { line[ending_at + k] == byte_of(ending, k) }
-  prove line[..ending_at] == start
-  prove line[ending_at..ending_at + Int(ending >> 56)] == ending_for(length)
   prove line[..ending_at + Int(ending >> 56)] == start + ending_for(length)
   ending_at + Int(ending >> 56)
 }
@@ -167,9 +156,6 @@ inline fn Digits.set(edit self, addresses: [Address; capacity], batch: Batch) {
   claim every at in 0..batch.count { @holds(at, addresses[at], batch.lengths[at]) }
 
   for block in 0..batch.count.ceil_div(16) {
-    invariant every i in 0..block * 16 { has_digits(@rows, i, addresses[i]) }
-    invariant every i in 0..block * 16 { @shapes[i] == shape_for(addresses[i], batch.lengths[i]) }
-
     at = block * 16
     var hundreds = [u32(0); 16], tens = [u32(0); 16], ones = [u32(0); 16], shapes = [u32(0); 16]
     for k in 0..16 {
@@ -191,15 +177,11 @@ inline fn Digits.set(edit self, addresses: [Address; capacity], batch: Batch) {
     for k in 0..16 {
       invariant every i in 0..at + k { has_digits(@rows, i, addresses[i]) }
 
-      spec before = @rows
       @rows.store_le32((at + k) * row_size, hundreds[k])
       @rows.store_le32((at + k) * row_size + 4, tens[k])
       @rows.store_le32((at + k) * row_size + 8, ones[k])
       @rows.store_le32((at + k) * row_size + space_at, (u32('.') << 8) | u32(' '))
       prove has_digits(@rows, at + k, addresses[at + k])
-      prove every i in 0..at + k { has_digits(@rows, i, addresses[i]) } by {
-        prove @rows[i * row_size..(i + 1) * row_size] == before[i * row_size..(i + 1) * row_size]
-      }
     }
 
     for k in 0..16 {

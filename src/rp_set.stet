@@ -51,8 +51,9 @@ pub fn RpSet.new(take candidates: List<Candidate>) -> RpSet {
     invariant is_one_range(candidates, from, at)
       and rps == candidates[from..at].map(each => each.rp)
     invariant pairs.size == 2 * is_last.size and is_last.last() == true
-    invariant entries.size < is_last.size <= from + 1
     invariant are_entries_for(entries, candidates, from)
+
+    // Each entry leads to all the RPs of its range, and to no others.
     invariant every entry in entries { has_range_rps(entry, pairs, is_last, candidates) }
 
     rps.push(candidate.rp)
@@ -66,13 +67,10 @@ pub fn RpSet.new(take candidates: List<Candidate>) -> RpSet {
     tag = candidate.range.length + if is_last[first] { 0 } else { has_more }
     entries.push(trie.Entry { range: candidate.range, label: first * tag_count + tag })
     rps.clear()
-    prove row(pairs, is_last, first) == pairs[old_pairs.size..]
-    prove has_range_rps(entries[entries.size - 1], pairs, is_last, candidates)
     prove every entry in old_entries { has_range_rps(entry, pairs, is_last, candidates) } by {
       row_survives(old_pairs, old_is_last, pairs, is_last, entry.label / tag_count)
     }
 
-    proof entry_is_added(old_entries, entries[entries.size - 1], candidates, from, at + 1)
     spec from = at + 1
   }
 
@@ -99,7 +97,6 @@ fn add_quads(edit pairs: List<u64>, edit rps: List<Address>) {
 
   prove every rp: Address { rps.has(rp) == (old rps).has(rp) }
   for quad in 0..rps.size.ceil_div(4) {
-    invariant (old pairs).is_prefix_of(pairs) and pairs.size == old pairs.size + 2 * quad
     invariant every rp: Address {
       has_rp(pairs[old pairs.size..], rp) == rps[..min(4 * quad, rps.size)].has(rp)
     }
@@ -110,7 +107,6 @@ fn add_quads(edit pairs: List<u64>, edit rps: List<Address>) {
     pairs.push(pair(part[0], part[min(1, last)]))
     pairs.push(pair(part[min(2, last)], part[last]))
     proof quad_is_added(before, pairs[old pairs.size..], rps[..4 * quad], part)
-    prove rps[..4 * quad] + part == rps[..min(4 * quad + 4, rps.size)]
   }
 }
 
@@ -230,11 +226,6 @@ inline fn RpSet.best_rp(self, group: Address, first: Int) -> Address {
   for at in first..@is_last.size {
     invariant at <= row_end(@is_last, first)
       and (at < row_end(@is_last, first) or at == @is_last.size)
-    invariant if at == first {
-      best == 0
-    } else {
-      is_best_score(best, @pairs[2 * first..2 * at], group)
-    }
 
     proof quad_is_scored(best, @pairs, first, at, group)
     best = max(best, best_score(group, @pairs[2 * at], @pairs[2 * at + 1]))

@@ -75,15 +75,10 @@ inline fn Shortcut.read(edit self, text: [u8], lines: Lines) {
     @range_rows.set(line, text, lines.start(line))
   }
 
-  spec copied = @range_rows
   @range_rows.parse(lines.count, '/', edit @firsts)
   prove every n in 0..lines.count {
     @range_rows.widths[n] == 0
       or starts_with_address(text[lines.start(n)..], @firsts[n], @range_rows.widths[n], '/')
-  } by {
-    if @range_rows.widths[n] != 0 {
-      copy_is_faithful(copied, n, text, lines.start(n), @firsts[n], @range_rows.widths[n], '/')
-    }
   }
 
   for line in 0..lines.count {

@@ -49,7 +49,6 @@ pub fn Trie.new(entries: [Entry]) -> Trie {
   // An entry adds at most one node to a level, and splits at most one run in three.
   for edit level in builder.levels { level.reserve(3 * entries.size) }
   var root = List.filled(1 << root_bits, Slot(0))
-  proof order_is_transitive(entries)
   builder.fill(edit root, 0, 1 << 32)
   prove every address: Address {
     is_right_label(last_label(entries, entries.size, address), entries, address)
@@ -102,15 +101,13 @@ simd fn Builder.fill(edit self, edit children: [Slot], depth: Int, end: Int) {
   spec var done = start
   while @entries.get(@next) is some(entry) and entry.range.first < end {
     decreases @entries.size - @next
-    invariant @entries == old @entries and old @next <= @next <= @entries.size
-    invariant children.size == child_count(depth)
+
+    // Each address has the label of the last entry so far that contains it.
+    invariant has_labels(@levels, children, depth, end, @entries, @next)
     invariant start <= done <= end and done % span(depth) == 0
     invariant done <= next_start(@entries, @next)
     invariant is_next_inside(@entries, @next, depth, end)
     invariant has_no_node_from(children, depth, end, done)
-    invariant has_labels(@levels, children, depth, end, @entries, @next)
-    invariant are_inside(@entries, old @next, @next, start, end)
-    invariant has_grown(@levels, old @levels)
     invariant every level in 0..3 {
       @levels[level].size <= if level < depth { (old @levels)[level].size } else { done + 1 }
     }
@@ -119,7 +116,6 @@ simd fn Builder.fill(edit self, edit children: [Slot], depth: Int, end: Int) {
     prefix = Int(range.first) >> bits_left
     at = prefix & (children.size - 1)
     spec before = children
-    spec levels = @levels
     spec next = @next
     if range.length <= bits_used {
       proof range_spans_children(range, depth, end)
@@ -134,7 +130,6 @@ simd fn Builder.fill(edit self, edit children: [Slot], depth: Int, end: Int) {
       @fill(edit below, depth + 1, (prefix + 1) << bits_left)
       spec filled = @levels
       children[at] = add_node(edit @levels[depth], below)
-      proof labels_survive(levels, @levels, before, depth, end, @entries, next)
       proof labels_survive(filled, @levels, below, depth + 1, below_end, @entries, @next)
       proof node_is_added(
         @levels, before, children, below, depth, end, below_end, @entries, next, @next,
@@ -158,7 +153,6 @@ inline fn add_node(edit level: List<Slot>, children: [Slot; node_size]) -> Slot 
   spec base = level.size - 1
   spec var from = 0
   while left != 0 {
-    invariant 0 <= from <= 32 and (old level).is_prefix_of(level)
     invariant every k in 0..64 { has_bit(left, k) == (k >= from and has_bit(run_starts, k)) }
     invariant level.size == base + 1 + ones_before(run_starts, from)
     invariant every k in 0..from {
@@ -172,7 +166,6 @@ inline fn add_node(edit level: List<Slot>, children: [Slot; node_size]) -> Slot 
     spec from = first + 1
   }
 
-  proof run_goes_on(run_starts, children, from, 32)
   proof node_has_parts(node, u32(base), run_starts)
   node
 }
@@ -214,8 +207,6 @@ pub simd fn Trie.label_each(
   }
 
   for depth in 0..3 {
-    invariant every i in 0..count.round_up(8) { @is_on_the_way(labels[i], depth, addresses[i]) }
-
     level = @levels[depth][..]
     for row in 0..count.ceil_div(8) {
       invariant every i in 0..row * 8 { @is_on_the_way(labels[i], depth + 1, addresses[i]) }
@@ -240,7 +231,6 @@ pub simd fn Trie.label_each(
 
   for at in 0..count.round_up(8) {
     invariant every i in 0..at { labels[i] == @label(addresses[i]) }
-    invariant every i in at..count.round_up(8) { @is_on_the_way(labels[i], 3, addresses[i]) }
 
     labels[at] /= 2
   }

@@ -23,7 +23,6 @@ proof fn lines_are_next_parts(text: [u8], lines: Lines, count: Int, parts: [[u8]
 
   if count == 0 { return }
   lines_are_next_parts(text, lines, count - 1, parts, from)
-  line_is_next_part(text, lines.start(count - 1), lines.start(count), parts, from + count - 1)
 }
 
 proof fn address_fits_row(address: Address) { claim ip_dotted(address).size <= 15 }
@@ -33,15 +32,6 @@ proof fn usual_line_has_group(text: [u8], start: Int, end: Int, group: Address, 
   claim text[start..end - 1] == ip_dotted(group) and group_on(text[start..end - 1]) == group
 
   ip_reads4(group)
-  spelled = ip_dotted(group)
-  prove every c in spelled { '.' <= c <= '9' }
-  prove text[start + width] == '\n'
-  prove end - 1 >= start + width by {
-    if end - 1 < start + width { prove spelled[end - 1 - start] == '\n' }
-  }
-
-  prove end - 1 == start + width
-  prove notation.uncommented(spelled) == spelled
 }
 
 proof fn every_line_has_group(all: [[u8]], groups: [Address]) {
@@ -50,10 +40,7 @@ proof fn every_line_has_group(all: [[u8]], groups: [Address]) {
   claim groups_on(all) == groups
 
   last = all.size - 1
-  if last >= 0 {
-    every_line_has_group(all[..last], groups[..last])
-    prove all == all[..last] + [all[last]]
-  }
+  if last >= 0 { every_line_has_group(all[..last], groups[..last]) }
 }
 
 proof fn batch_is_answered(batch: Batch, count: Int, finder: any Finder) {
@@ -65,15 +52,10 @@ proof fn batch_is_answered(batch: Batch, count: Int, finder: any Finder) {
   decreases count
   claim printer.lines_for(batch, count) == answers_to(batch.groups[..count], finder)
 
-  if count > 0 {
-    batch_is_answered(batch, count - 1, finder)
-    prove batch.groups[..count] == batch.groups[..count - 1] + [batch.groups[count - 1]]
-  }
+  if count > 0 { batch_is_answered(batch, count - 1, finder) }
 }
 
 proof fn answers_are_joined(first: [[u8]], second: [[u8]], finder: any Finder) {
   claim answers_to(groups_on(first + second), finder)
     == answers_to(groups_on(first), finder) + answers_to(groups_on(second), finder)
-
-  prove groups_on(first + second) == groups_on(first) + groups_on(second)
 }

@@ -91,19 +91,11 @@ proof fn parts_are_joined(block: Block, hits: Hits, at: Int, group: Address) {
   require 0 <= at < capacity
   require every i in 4 * at..4 * at + 4 { block.has_part(hits.load_le16(2 * i), i % 4, group) }
   claim block.has_hits(hits_of(hits, at), group)
-
-  prove every k in 0..64 {
-    has_bit(hits_of(hits, at), k) == has_bit(hits.load_le16(2 * (4 * at + k / 16)), k % 16)
-  } by {
-    cases k
-  }
 }
 
 proof fn mask_tests_range(range: Range, group: Address) {
   claim (group & u32((1 << 32) - ranges.size_of(range.length)) == range.first)
-      == range.covers(group) by {
-    cases range.length
-  }
+    == range.covers(group)
 }
 
 proof fn misses_change_nothing(table: [Candidate], from: Int, to: Int, group: Address) {
@@ -120,10 +112,6 @@ proof fn block_is_begun(block: Block, found: u64, table: [Candidate], base: Int,
 
   prove every k in 0..block_size { has_bit(found, k) == is_hit(table, base + k, group) } by {
     if base + k < table.size { mask_tests_range(table[base + k].range, group) }
-  }
-
-  prove every at in base..base + masks.first_set_bit(found) { not is_hit(table, at, group) } by {
-    prove not has_bit(found, at - base)
   }
 
   misses_change_nothing(table, base, base + masks.first_set_bit(found), group)
@@ -145,13 +133,6 @@ proof fn hit_is_taken(
   spec k = masks.first_set_bit(found)
   spec left = masks.clear_first_set_bit(found)
   claim has_reached(better(best, block.lengths[k], block.rps[k], group), left, table, base, group)
-
-  prove k < masks.first_set_bit(left)
-  prove every at in base + k + 1..base + masks.first_set_bit(left) {
-    not is_hit(table, at, group)
-  } by {
-    prove not has_bit(left, at - base)
-  }
 
   misses_change_nothing(table, base + k + 1, base + masks.first_set_bit(left), group)
 }
@@ -176,11 +157,6 @@ proof fn turn_is_taken(
   }
 
   claim not done.has(at) and not rest.has(at)
-
-  all = done + [at] + rest
-  prove all[done.size] == at
-  prove every i in 0..done.size { done[i] == all[i] and done[i] < at }
-  prove every i in 0..rest.size { rest[i] == all[done.size + 1 + i] and rest[i] > at }
 }
 
 spec fn Leader.answer(self, group: Address) -> Candidate? {
@@ -204,6 +180,5 @@ proof fn leader_is_elected(table: [Candidate], count: Int, group: Address) {
     ranges.equal_lengths_dont_overlap(Range.around(group, range.length), range, group)
     tie = (u64(election.hash(group, rp)) << 32) | u64(rp)
     prove tie >> 32 == election.hash(group, rp) and Address.wrap(tie) == rp
-    prove table[..count] == table[..count - 1] + [table[count - 1]]
   }
 }

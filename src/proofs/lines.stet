@@ -24,9 +24,7 @@ proof fn block_is_begun(text: [u8], starts: [Size], found: Int, at: Int, ends: u
   require every k in 0..64 { has_bit(ends, k) == (text[at + k] == '\n') }
   claim is_noting(text, starts, found + ends.count_ones(), at, ends, found + 1)
 
-  prove every i in at..at + masks.first_set_bit(ends) { text[i] != '\n' } by {
-    prove not has_bit(ends, i - at)
-  }
+  prove every i in at..at + masks.first_set_bit(ends) { text[i] != '\n' }
 }
 
 proof fn end_is_noted(text: [u8], starts: [Size], found: Int, at: Size, ends: u64, next: Int) {
@@ -39,9 +37,7 @@ proof fn end_is_noted(text: [u8], starts: [Size], found: Int, at: Size, ends: u6
   if ends != 0 {
     prove left.count_ones() == ends.count_ones() - 1
     prove masks.first_set_bit(left) > first
-    prove every i in at + first + 1..at + masks.first_set_bit(left) { text[i] != '\n' } by {
-      prove not has_bit(left, i - at)
-    }
+    prove every i in at + first + 1..at + masks.first_set_bit(left) { text[i] != '\n' }
   }
 }
 
@@ -113,20 +109,6 @@ spec fn is_octet(word: u32, ending: u8, octet: Octet) -> Bool {
     }
 }
 
-proof fn row_is_loaded(text: [u8], row: Int, ending: u8) {
-  spec at = row * row_size
-
-  require 0 <= row, at + row_size <= text.size
-
-  spec words = [
-    text.load_le32(at),
-    text.load_le32(at + 4),
-    text.load_le32(at + 8),
-    text.load_le32(at + 12),
-  ]
-  claim has_read(text[at..at + row_size], 0, ending, Lane { words, address: 0, bits: 0, faults: 0 })
-}
-
 proof fn words_are_shifted(row: [u8], at: Int, spare_bits: SpareBits) {
   require 0 <= at, at + 8 <= row.size, spare_bits % 8 == 0
   claim shifted(row.load_le32(at), row.load_le32(at + 4), spare_bits)
@@ -141,16 +123,6 @@ proof fn octet_is_spelled(row: [u8], at: Int, ending: u8, octet: Octet) {
     octet.spare_bits % 8 == 0,
     is_octet(row.load_le32(at), ending, octet)
   claim row[at..at + 4 - octet.spare_bits / 8] == signed_decimal(octet.value) + [ending]
-
-  prove every i in 0..4 { byte_at(row.load_le32(at), i) == row[at + i] } by { cases i }
-
-  digits = row[at..at + 3 - octet.spare_bits / 8]
-  prove value_of_digits(digits, 10) == octet.value by {
-    cases octet.spare_bits
-    unfold value_of_digits(digits, 10) 4
-  }
-
-  one_decimal(digits)
 }
 
 proof fn octet_is_read(row: [u8], place: Int, ending: u8, before: Lane, octet: Octet, after: Lane) {
@@ -167,10 +139,7 @@ proof fn octet_is_read(row: [u8], place: Int, ending: u8, before: Lane, octet: O
 
   claim has_read(row, place + 1, ending, after)
 
-  unfold has_read(row, place, ending, before)
-  unfold has_read(row, place + 1, ending, after)
   (size, new_size) = (Int(before.bits) / 8, Int(after.bits) / 8)
-  prove new_size == size + 4 - octet.spare_bits / 8
   prove every j in 0..3 - place { after.words[j] == row.load_le32(new_size + 4 * j) } by {
     words_are_shifted(row, size + 4 * j, octet.spare_bits)
   }
@@ -178,10 +147,7 @@ proof fn octet_is_read(row: [u8], place: Int, ending: u8, before: Lane, octet: O
   if after.faults == 0 {
     prove before.faults == 0 and octet.faults == 0
     octet_is_spelled(row, size, follower, octet)
-    prove before.address < 1 << 24 by { cases place }
     prove after.address == before.address * 256 + octet.value
-    prove after.address < 1 << (8 * place + 8) by { cases place }
-    prove row[..new_size] == row[..size] + row[size..new_size]
   }
 }
 
@@ -189,9 +155,4 @@ proof fn address_is_read(row: [u8], ending: u8, lane: Lane) {
   require has_read(row, 4, ending, lane)
   claim 8 <= lane.bits / 8 <= row_size
   claim lane.faults != 0 or starts_with_address(row, lane.address, lane.bits / 8 - 1, ending)
-
-  unfold has_read(row, 4, ending, lane)
-  prove octets_text(lane.address, 4, ending) == ip_dotted(lane.address) + [ending] by {
-    unfold octets_text(lane.address, 4, ending) 5
-  }
 }

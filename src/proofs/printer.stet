@@ -115,9 +115,7 @@ proof fn ending_is_packed(text: [u8], length: Int) {
 proof fn mask_gives_first(first: Address, group: Address, length: u8) {
   require first
     == group & if length >= 32 { 0xffff_ffff } else { ~(u32(0xffff_ffff) >> Int(min(length, 31))) }
-  claim is_first(first, group, length) by {
-    if length <= 32 { cases length }
-  }
+  claim is_first(first, group, length)
 }
 
 proof fn octets_are_divided(address: Address) {
@@ -138,8 +136,6 @@ proof fn digits_of_octet(value: u8) {
   claim if value < 10 { signed_decimal(value) == [ones] }
   claim if 10 <= value < 100 { signed_decimal(value) == [tens, ones] }
   claim if value >= 100 { signed_decimal(value) == [hundreds, tens, ones] }
-
-  unfold decimal(value) 3
 }
 
 proof fn octet_is_spelled(row: [u8], address: Address, octet: Int) {
@@ -148,9 +144,7 @@ proof fn octet_is_spelled(row: [u8], address: Address, octet: Int) {
     == [if octet == 3 { u8(' ') } else { u8('.') }] + signed_decimal(octet_of(address, octet))
 
   digits_of_octet(octet_of(address, octet))
-  prove (shape_of(address) >> (2 * octet)) & 3 == extra_digits_of(octet_of(address, octet)) by {
-    cases octet
-  }
+  prove (shape_of(address) >> (2 * octet)) & 3 == extra_digits_of(octet_of(address, octet))
 }
 
 proof fn digits_spell_address(digits: Digits, at: Int, address: Address, length: Int) {

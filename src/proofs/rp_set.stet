@@ -115,25 +115,6 @@ proof fn range_is_complete(candidates: [Candidate], from: Int, to: Int, rps: [Ad
 
   spec range = candidates[from].range
   claim every rp: Address { rps.has(rp) == candidates.has(Candidate { range, rp }) }
-
-  prove every i in 0..from { candidates[i].range.order() < range.order() }
-  prove every i in to..candidates.size { candidates[i].range.order() > range.order() }
-  prove every i in from..to { candidates[i] == Candidate { range, rp: rps[i - from] } }
-  prove every i in 0..rps.size { candidates[from + i] == Candidate { range, rp: rps[i] } }
-}
-
-proof fn entry_is_added(
-  entries: [trie.Entry],
-  entry: trie.Entry,
-  candidates: [Candidate],
-  from: Int,
-  to: Int,
-) {
-  require is_sorted(candidates),
-    from < to <= candidates.size,
-    is_one_range(candidates, from, to - 1)
-  require are_entries_for(entries, candidates, from), entry.range == candidates[from].range
-  claim are_entries_for(entries + [entry], candidates, to)
 }
 
 proof fn row_survives(
@@ -149,8 +130,6 @@ proof fn row_survives(
   require old_pairs.size == 2 * old_is_last.size, pairs.size == 2 * is_last.size
   require 0 <= first < old_is_last.size
   claim row(pairs, is_last, first) == row(old_pairs, old_is_last, first)
-
-  prove row_end(is_last, first) == row_end(old_is_last, first)
 }
 
 proof fn quad_is_added(before: [u64], pairs: [u64], rps: [Address], part: [Address]) {
@@ -164,13 +143,6 @@ proof fn quad_is_added(before: [u64], pairs: [u64], rps: [Address], part: [Addre
 
   (first, second) = (pairs[before.size], pairs[before.size + 1])
   prove high(first) == part[0] and low(first) == part[min(1, last)]
-  prove high(second) == part[min(2, last)] and low(second) == part[last]
-  prove every rp: Address {
-    part.has(rp)
-      == (rp == high(first) or rp == low(first) or rp == high(second) or rp == low(second))
-  }
-
-  prove every rp: Address { has_rp(pairs, rp) == (has_rp(before, rp) or part.has(rp)) }
 }
 
 proof fn quad_is_scored(best: u64, pairs: [u64], first: Int, at: Int, group: Address) {
@@ -182,8 +154,6 @@ proof fn quad_is_scored(best: u64, pairs: [u64], first: Int, at: Int, group: Add
     group,
   )
 
-  longer = pairs[2 * first..2 * at + 2]
-  prove longer[longer.size - 2] == pairs[2 * at] and longer[longer.size - 1] == pairs[2 * at + 1]
   prove every rp: Address { low(score(group, rp)) == rp }
 }
 
@@ -202,8 +172,6 @@ proof fn first_quad_begins(set: RpSet, batch: Batch, at: Int, label: Int) {
   claim set.is_begun(batch, at, label)
 
   quad_is_scored(0, set.pairs, first, first, batch.groups[at])
-  best = best_score(batch.groups[at], set.pairs[2 * first], set.pairs[2 * first + 1])
-  best_score_has_best_rp(best, set.pairs[2 * first..2 * first + 2], batch.groups[at])
 }
 
 proof fn begun_is_answered(set: RpSet, batch: Batch, at: Int) {
@@ -215,10 +183,6 @@ proof fn begun_is_answered(set: RpSet, batch: Batch, at: Int) {
   require set.is_begun(batch, at, label)
 
   claim batch.lengths[at] <= no_range and batch.answer(at) == set.lookup(group)
-
-  if label != 0 {
-    prove score(group, batch.rps[at]) == score(group, set.best_rp(group, label / tag_count))
-  }
 }
 
 proof fn narrowest_row_wins(

@@ -23,12 +23,6 @@ proof fn length_is_spelled(text: [u8], at: Int) {
 
   claim 0 <= at and 2 <= width and at + width <= text.size and text[at + width - 1] == ' '
   claim text[at..at + width - 1].parse_digits(10) == Int(length)
-
-  digits = text[at..at + width - 1]
-  prove value_of_digits(digits, 10) == length by {
-    cases width
-    unfold value_of_digits(digits, 10) 3
-  }
 }
 
 proof fn usual_line_has_entry(
@@ -51,14 +45,5 @@ proof fn usual_line_has_entry(
   length_is_spelled(text, length_at)
   digits = text[length_at..rp_at - 1]
   notation.entry_reads_back(candidate, digits)
-  prove text[start..length_at - 1] == ip_dotted(candidate.range.first)
-    and text[length_at - 1] == '/'
-  prove text[rp_at..rp_end] == ip_dotted(candidate.rp) and text[rp_end] == '\n'
   prove text[start..rp_end] == text[start..length_at - 1] + "/" + digits + " " + text[rp_at..rp_end]
-  prove not text[start..rp_end].has('\n')
-  prove end - 1 >= rp_end by {
-    if end - 1 < rp_end { prove text[start..rp_end][end - 1 - start] == '\n' }
-  }
-
-  prove end - 1 == rp_end
 }

@@ -135,11 +135,6 @@ spec fn has_grown(levels: [[Slot]], before: [[Slot]]) -> Bool {
     and every depth in 0..3 { before[depth].is_prefix_of(levels[depth]) }
 }
 
-proof fn order_is_transitive(entries: [Entry]) {
-  require every i in 1..entries.size { entries[i - 1].range.order() < entries[i].range.order() }
-  claim is_sorted(entries)
-}
-
 // Of two ranges that overlap, the later one is inside the other.
 proof fn later_is_narrower(a: Range, b: Range, address: Address) {
   claim if a.order() < b.order() and a.covers(address) and b.covers(address) { a.length < b.length }
@@ -159,8 +154,6 @@ proof fn last_is_narrowest(entries: [Entry], count: Int, address: Address) {
     } by {
       later_is_narrower(entries[i].range, last, address)
     }
-
-    prove is_narrowest(last, entries, address)
   } else {
     last_is_narrowest(entries, count - 1, address)
   }
@@ -242,21 +235,14 @@ proof fn range_spans_children(range: Range, depth: Int, end: Int) {
 
   spec at = child_of(range.first, depth)
   spec count = 1 << (root_bits + depth * node_bits - range.length)
-  claim at
-      == (Int(range.first) >> (32 - root_bits - depth * node_bits)) & (child_count(depth) - 1) by {
-    cases depth
-  }
+  claim at == (Int(range.first) >> (32 - root_bits - depth * node_bits)) & (child_count(depth) - 1)
 
-  claim at + count <= child_count(depth) and range.first + (1 << (32 - range.length)) <= end by {
-    cases depth, range.length
-  }
+  claim at + count <= child_count(depth) and range.first + (1 << (32 - range.length)) <= end
 
   claim every address: Address {
     if end - width(depth) <= address < end {
       range.covers(address) == (at <= child_of(address, depth) < at + count)
     }
-  } by {
-    cases depth, range.length
   }
 }
 
@@ -271,25 +257,21 @@ proof fn range_is_in_child(range: Range, depth: Int, end: Int, done: Int) {
   spec prefix = Int(range.first) >> bits_left
   spec below_end = (prefix + 1) << bits_left
   claim depth < 3
-  claim is_block(depth + 1, below_end) by { cases depth }
-  claim done <= below_end - span(depth) <= range.first < below_end <= end by { cases depth }
+  claim is_block(depth + 1, below_end)
+  claim done <= below_end - span(depth) <= range.first < below_end <= end
   claim prefix & (child_count(depth) - 1)
-      == child_of(range.first, depth)
-      == child_of(below_end - 1, depth) by {
-    cases depth
-  }
+    == child_of(range.first, depth)
+    == child_of(below_end - 1, depth)
 }
 
 proof fn one_child_has_block(depth: Int, end: Int, below_end: Int, address: Address) {
   require is_block(depth, end),
     is_block(depth + 1, below_end),
     end - width(depth) < below_end <= end
-  claim end - width(depth) <= below_end - span(depth) by { cases depth }
+  claim end - width(depth) <= below_end - span(depth)
   claim if end - width(depth) <= address < end {
     (child_of(address, depth) == child_of(below_end - 1, depth))
       == (below_end - span(depth) <= address < below_end)
-  } by {
-    cases depth
   }
 }
 
@@ -348,8 +330,6 @@ proof fn label_is_inherited(
       search(levels, below[child_of(address, depth + 1)], depth + 1, address)
         == last_label(entries, count, address)
     }
-  } by {
-    one_child_has_block(depth, end, below_end, address)
   }
 }
 
@@ -426,7 +406,6 @@ proof fn node_has_parts(node: Slot, base: u32, run_starts: u32) {
 
   prove node >> 32 == base
   prove every k in 0..32 { has_bit(node, k) == has_bit(run_starts, k) }
-  prove every k in 0..33 { ones_before(node, k) == ones_before(run_starts, k) }
 }
 
 proof fn shift_counts_ones(node: Slot, child: Int) {
@@ -434,13 +413,5 @@ proof fn shift_counts_ones(node: Slot, child: Int) {
   decreases child
   claim (node <<% (63 - child)).count_ones() == ones_before(node, child + 1)
 
-  if child == 0 {
-    prove (node <<% 63).count_ones() == Int(has_bit(node, 0)) by bits
-  } else {
-    shift_counts_ones(node, child - 1)
-    prove (node <<% (63 - child)).count_ones()
-        == (node <<% (64 - child)).count_ones() + Int(has_bit(node, child)) by {
-      cases child
-    }
-  }
+  if child > 0 { shift_counts_ones(node, child - 1) }
 }
