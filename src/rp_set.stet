@@ -214,7 +214,12 @@ pub simd fn RpSet.answer(self, edit batch: Batch) {
 pub RpSet is Finder {
   spec fn answer_for(self, group: Address) -> Candidate? { @lookup(group) }
 
-  fn find(self, edit batch: Batch) { @answer(edit batch) }
+  fn find(self, edit batch: Batch) {
+    claim never allocates
+    claim never frees
+
+    @answer(edit batch)
+  }
 }
 
 // Returns the winner among this quad and the rest of its range's.
@@ -262,4 +267,23 @@ pub proof fn trie_agrees_with_scan(table: [Candidate], reordered: [Candidate], g
   claim RpSet.new(reordered).lookup(group) == election.scan(table, group)
 
   election.one_answer(RpSet.new(reordered).lookup(group), election.scan(table, group), table, group)
+}
+
+// So does `answer`, which the command calls, for every group of a batch.
+pub proof fn batches_agree_with_scan(
+  table: [Candidate],
+  reordered: [Candidate],
+  batch: Batch,
+  at: Size,
+) {
+  require is_permutation(table, reordered), at < batch.count
+
+  claim answered(reordered, batch).answer(at) == election.scan(table, batch.groups[at])
+
+  trie_agrees_with_scan(table, reordered, batch.groups[at])
+}
+
+fn answered(table: [Candidate], take batch: Batch) -> Batch {
+  RpSet.new(table).answer(edit batch)
+  batch
 }
