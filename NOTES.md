@@ -13,6 +13,8 @@
 4. A group gets no answer exactly when no range contains it. There's never a default.
 5. Reordering the table's entries never changes an answer.
 6. A trie lookup never touches the heap.
+7. A table or a group is read as it's written or is refused, and an answer is printed as it was chosen.
+8. No table or group makes `lookup` panic.
 
 ## Other rules
 - The hash is the same on every machine and in every release, since routers that ran different
@@ -20,7 +22,9 @@
 - One bad line refuses the whole table, and the message gives the line's number.
 - A range has to have a prefix length, and no bits set after the prefix. 239.1.0.0/8 is refused,
   since it's probably a slip. So is an address with a leading zero, which some tools read as octal.
+- A prefix length may have leading zeros, so /08 is /8.
 - An empty table is valid, and an entry that's repeated counts once.
+- `lookup` skips blank lines, comments and a leading byte-order mark on standard input, as in a table.
 - `lookup` stops at the first bad group, after it has printed the answers before it.
 - `lookup` answers each line of standard input as it arrives, without waiting for more.
 - `bench` uses its groups again if there are too few for 16 rounds of timing, but counts each once.

@@ -16,7 +16,7 @@ pub inline fn hash(group: Address, rp: Address) -> u32 {
 }
 
 // Looks at every candidate, and returns the one that serves the group. This is the plain version,
-// which the trie and batch_scan.stet are tested against.
+// which the trie and batch_scan.stet are proved to agree with.
 pub fn scan(candidates: [Candidate], group: Address) -> Candidate? {
   claim is_elected(result, candidates, group)
 
