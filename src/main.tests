@@ -49,6 +49,16 @@ test "a table that's bad or missing gives no answers" with scenarios {
   })
 }
 
+test "a comment doesn't swallow the lines after it when they end with a lone CR" with scenarios {
+  advice = "expected LF or CR LF at the end of each line, but found a lone CR"
+  with_tool(() => {
+    scenarios.write_file("lone_cr", "# RPs\r239.0.0.0/8 10.0.0.9\r")
+    expect run_command("lookup lone_cr 239.1.2.3") == refusal("line 1 of the table: {advice}")
+    expect run_command("lookup rps", input: "225.0.0.1\n# video\r239.1.2.3\r")
+      == CommandResult { ..refusal("line 2 of the input: {advice}"), stdout: "225.0.0.1 none\n" }
+  })
+}
+
 test "lookup stops at a bad group" with scenarios {
   advice = "expected a group's IPv4 address, such as 239.1.2.3"
   stdout = "225.0.0.1 none\n"
