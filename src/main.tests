@@ -59,6 +59,51 @@ test "a comment doesn't swallow the lines after it when they end with a lone CR"
   })
 }
 
+table LineEnd | text: Str {
+  lf          | "\n"
+  cr_lf       | "\r\n"
+  cr          | "\r"
+}
+
+data Layout { has_content: Bool, has_comment: Bool, end: LineEnd }
+
+// Writes a line for each layout. If it has content, that's made from its position.
+fn laid_out(layouts: [Layout], content: fn(Int) -> Text) -> Text {
+  var text = ""
+  for at, layout in layouts {
+    if layout.has_content { text.add(content(at)) }
+    if layout.has_comment { text.add("# a note") }
+    text.add(layout.end.text)
+  }
+
+  text
+}
+
+test "no entry or group is skipped, however lines end" (drawn: List<Layout>) with scenarios {
+  layouts = drawn.first_items(20)
+  entries = laid_out(layouts, n => "239.0.0.{n}/32 10.0.0.{n}")
+  groups = laid_out(layouts, n => "239.0.0.{n}")
+
+  // One of the two is laid out as drawn, and the other has nothing but its contents and LFs.
+  plain = layouts.map(layout => Layout { ..layout, has_comment: false, end: :lf })
+  (table, input) = each(
+    (entries, laid_out(plain, n => "239.0.0.{n}")),
+    (laid_out(plain, n => "239.0.0.{n}/32 10.0.0.{n}"), groups),
+  )
+
+  with_tool(() => {
+    scenarios.write_file("drawn", table)
+    outcome = run_command("lookup drawn", input: input)
+    all = laid_out(plain, n => "239.0.0.{n} 10.0.0.{n} 239.0.0.{n}/32").lines()
+    stdout = all.filter(line => not line.is_empty()).map(line => "{line}\n").join("")
+    if outcome.exit_code == 2 {
+      expect layouts.any(layout => layout.end == :cr) and stdout.starts_with(outcome.stdout)
+    } else {
+      expect outcome == CommandResult { stdout }
+    }
+  })
+}
+
 test "lookup stops at a bad group" with scenarios {
   advice = "expected a group's IPv4 address, such as 239.1.2.3"
   stdout = "225.0.0.1 none\n"
