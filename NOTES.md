@@ -22,6 +22,8 @@
 - One bad line refuses the whole table, and the message gives the line's number.
 - A range has to have a prefix length, and no bits set after the prefix. 239.1.0.0/8 is refused,
   since it's probably a slip. So is an address with a leading zero, which some tools read as octal.
+- A line ends with LF or CR LF. One that has a CR inside it is refused, even in a comment, since an
+  editor may show the rest as another line.
 - A prefix length may have leading zeros, so /08 is /8.
 - An empty table is valid, and an entry that's repeated counts once.
 - `lookup` skips blank lines, comments and a leading byte-order mark on standard input, as in a table.

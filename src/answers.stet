@@ -55,7 +55,8 @@ pub fn answer_lines(text: [u8], edit output: Output, finder: any Finder) -> Int 
 
 // A line has a group, or else nothing but space and a comment.
 spec fn is_good(line: [u8]) -> Bool {
-  notation.uncommented(line).is_empty() or group_on(line) is not none
+  notation.is_one_line(line)
+    and (notation.uncommented(line).is_empty() or group_on(line) is not none)
 }
 
 spec fn group_on(line: [u8]) -> Address? { notation.address_in(notation.uncommented(line)) }
@@ -138,7 +139,11 @@ fn read_groups(text: [u8], lines: Lines, edit rows: Rows, edit batch: Batch) -> 
     var start = lines.start(line), width = rows.widths[line], group = batch.groups[line]
     var source = text
     if width == 0 {
-      content = notation.content_of(lines.get(text, line)) else continue
+      found = notation.content_of(lines.get(text, line)) catch problem {
+        return BadLine { number: line + 1, problem }
+      }
+
+      content = found else continue
       group = notation.parse_group(content) catch problem {
         return BadLine { number: line + 1, problem }
       }

@@ -24,7 +24,8 @@ MadeUp is Finder {
 fn plain_answer_lines(text: [u8], edit output: List<u8>) -> Int {
   all = text.split_inclusive('\n')
   for index, line in all {
-    content = notation.content_of(line) else continue
+    found = notation.content_of(line) catch problem { fail BadLine { number: index + 1, problem } }
+    content = found else continue
     group = notation.parse_group(content) catch problem {
       fail BadLine { number: index + 1, problem }
     }

@@ -14,6 +14,7 @@ pub table Problem | message: LogLine {
   stray_bits      | "the range's address has bits set after its prefix"
   bad_rp          | "expected the RP's IPv4 address, such as 10.0.0.1"
   bad_group       | "expected a group's IPv4 address, such as 239.1.2.3"
+  lone_cr         | "expected LF or CR LF at the end of each line, but found a lone CR"
 }
 
 pub data BadLine { number: Int, problem: Problem }
@@ -57,11 +58,18 @@ pub spec fn lines_of(text: [u8]) -> [[u8]] {
 
 // A line has an entry, or else nothing but space and a comment.
 pub spec fn is_good_line(line: [u8]) -> Bool {
-  uncommented(line).is_empty() or not entries_on(line).is_empty()
+  is_one_line(line) and (uncommented(line).is_empty() or not entries_on(line).is_empty())
 }
+
+// An editor may show what follows a CR as a line of its own, which a comment mustn't swallow.
+pub spec fn is_one_line(line: [u8]) -> Bool { not line.trim().has('\r') }
 
 pub spec fn entries_on(line: [u8]) -> [Candidate] {
   if entry_in(uncommented(line)) is some(candidate) { [candidate] } else { [] }
+}
+
+pub spec fn is_entry(line: [u8], candidate: Candidate) -> Bool {
+  is_one_line(line) and entries_on(line) == [candidate]
 }
 
 pub spec fn uncommented(line: [u8]) -> [u8] { line.cut('#').0.trim() }
@@ -97,15 +105,17 @@ pub fn add_line(edit candidates: List<Candidate>, line: [u8], number: Int) {
   claim if succeeds { candidates == old candidates + entries_on(line) }
   claim if fails bad { bad.number == number }
 
-  entry = content_of(line) else return
+  entry = (content_of(line) catch problem { fail BadLine { number, problem } }) else return
   candidates.push(parse_entry(entry) catch problem { fail BadLine { number, problem } })
 }
 
 // Returns a line without its comment and the space around it, or none if nothing is left.
 pub fn content_of(line: [u8]) -> [u8]? {
-  claim if result is some(content) { content == uncommented(line) }
-  claim (result is none) == uncommented(line).is_empty()
+  claim succeeds == is_one_line(line)
+  claim if succeeds and result is some(content) { content == uncommented(line) }
+  claim if succeeds { (result is none) == uncommented(line).is_empty() }
 
+  if line.trim().has('\r') { fail Problem.lone_cr }
   content = line.cut('#').0.trim()
   if content.is_empty() { none } else { content }
 }
@@ -178,7 +188,7 @@ pub proof fn entry_reads_back(candidate: Candidate, digits: [u8]) {
 
   spec (first, rp) = (ip_dotted(candidate.range.first), ip_dotted(candidate.rp))
   spec line = first + "/" + digits + " " + rp
-  claim entries_on(line) == [candidate] and not line.has('\n')
+  claim is_entry(line, candidate) and not line.has('\n')
 
   ip_reads4(candidate.range.first)
   ip_reads4(candidate.rp)

@@ -5,6 +5,13 @@ test "a table can have comments, blank lines, tabs and CR LF" {
   ]
 }
 
+test "a CR is only allowed in the space around a line" {
+  entry = "239.0.0.0/8 10.0.0.1"
+  expect parse_table("# RPs\r\r\n\r{entry} # site A\r") == parse_table(entry)
+  expect problem_with(each("#\r{entry}", "{entry} #\r{entry}", entry.replace(" ", "\r")))
+    == :lone_cr
+}
+
 test "a table can start with a byte-order mark" {
   expect parse_table("\u{feff}239.0.0.0/8 10.0.0.1") == parse_table("239.0.0.0/8 10.0.0.1")
 }

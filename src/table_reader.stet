@@ -38,7 +38,7 @@ pub fn parse_table(text: [u8]) -> List<Candidate> {
 
       proof line_is_next_part(body, lines.start(line), lines.start(line + 1), all, number)
       if shortcut.entry(line) is some(candidate) {
-        prove notation.entries_on(all[number]) == [candidate]
+        prove notation.is_entry(all[number], candidate)
         candidates.push(candidate)
       } else {
         notation.add_line(edit candidates, lines.get(body, line), lines_before + line + 1)
@@ -66,7 +66,7 @@ type Shortcut {
 inline fn Shortcut.read(edit self, text: [u8], lines: Lines) {
   proved require lines.are_in(text)
   claim every line in 0..lines.count {
-    if @entry(line) is some(candidate) { notation.entries_on(lines.get(text, line)) == [candidate] }
+    if @entry(line) is some(candidate) { notation.is_entry(lines.get(text, line), candidate) }
   }
 
   for line in 0..lines.count {
@@ -93,7 +93,7 @@ inline fn Shortcut.read(edit self, text: [u8], lines: Lines) {
   spec unparsed = self
   @rp_rows.parse(lines.count, '\n', edit @rps)
   prove every n in 0..lines.count {
-    if @entry(n) is some(candidate) { notation.entries_on(lines.get(text, n)) == [candidate] }
+    if @entry(n) is some(candidate) { notation.is_entry(lines.get(text, n), candidate) }
   } by {
     if @entry(n) is some(candidate) {
       length_at = lines.start(n) + @range_rows.widths[n] + 1

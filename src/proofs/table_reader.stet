@@ -40,7 +40,7 @@ proof fn usual_line_has_entry(
   require starts_with_address(text[start..], candidate.range.first, length_at - 1 - start, '/')
   require starts_with_address(text[rp_at..], candidate.rp, rp_end - rp_at, '\n')
 
-  claim notation.entries_on(text[start..end - 1]) == [candidate]
+  claim notation.is_entry(text[start..end - 1], candidate)
 
   length_is_spelled(text, length_at)
   digits = text[length_at..rp_at - 1]
