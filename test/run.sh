@@ -24,3 +24,14 @@ code=0
 "$PROGRAM" lookup missing 239.1.2.3 2> err || code=$?
 [ "$code" = 2 ]
 grep -q 'no such file or folder' err
+
+# Answers that couldn't be written are reported, even if a bad group comes after them.
+code=0
+printf '239.1.2.3\noops\n' | "$PROGRAM" lookup rps > /dev/full 2> err || code=$?
+[ "$code" = 101 ]
+grep -q 'standard output' err
+
+code=0
+"$PROGRAM" lookup rps 239.1.2.3 oops > /dev/full 2> err || code=$?
+[ "$code" = 101 ]
+grep -q 'standard output' err
