@@ -98,6 +98,9 @@ fn run_bench(candidates: [Candidate], options: BenchOptions) {
 }
 
 fn run(command: Command) {
+  // Any other way to print would carry on in silence when its output was lost.
+  claim never uses Stdout except [io.write_stdout]
+
   match command {
     :lookup(table, groups, options) => lookup(load(table.path()), groups, options)
     :bench(table, options) => run_bench(load(table.path()), options)
