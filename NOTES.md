@@ -28,5 +28,7 @@
 - An empty table is valid, and an entry that's repeated counts once.
 - `lookup` skips blank lines, comments and a leading byte-order mark on standard input, as in a table.
 - `lookup` stops at the first bad group, after it has printed the answers before it.
+- `lookup` stops as soon as an answer can't be written, and reports that ahead of a later bad group.
+  If its reader has closed the pipe, it exits quietly with 141.
 - `lookup` answers each line of standard input as it arrives, without waiting for more.
 - `bench` uses its groups again if there are too few for 16 rounds of timing, but counts each once.

@@ -1,8 +1,8 @@
 // rp-lookup lookup TABLE [GROUP...] [--scan]
 // rp-lookup bench TABLE [--groups N] [--seed N]
 //
-// Exits with 1 if the trie and the scan disagree, and with 2 for a bad command line or input that's
-// malformed or can't be read.
+// Exits with 1 if the trie and the scan disagree, with 2 for a bad command line or input that's
+// malformed or can't be read, and with 101 if output was lost.
 import cli
 import io
 import ./answers
@@ -50,10 +50,19 @@ fn load(table: Path) -> List<Candidate> {
 
 // Prints the answer for each operand, or if there are none, for each line of standard input.
 fn answer_groups(operands: [Text], finder: any Finder) {
-  claim before Console.print(line) {
+  if not operands.is_empty() { return answer_operands(operands, finder) }
+  stream.convert_lines((text, edit output) => {
+    answers.answer_lines(text, edit output, finder)
+  }) catch notation.BadLine(bad) {
+    fail Failure.bad_input(bad)
+  }
+}
+
+fn answer_operands(operands: [Text], finder: any Finder) {
+  claim before stream.print(line) {
     any operand in operands {
       notation.address_in(operand) is some(group)
-        and line == notation.line_for(group, finder.answer_for(group))
+        and line == notation.line_for(group, finder.answer_for(group)) + "\n"
     }
   }
 
@@ -61,14 +70,7 @@ fn answer_groups(operands: [Text], finder: any Finder) {
     group = notation.parse_group(operand) catch _ { fail Failure.bad_operand(operand) }
     var batch = Batch.of([group])
     finder.find(edit batch)
-    Console.print(notation.answer_line(group, batch.answer(0)))
-  }
-
-  if not operands.is_empty() { return }
-  stream.convert_lines((text, edit output) => {
-    answers.answer_lines(text, edit output, finder)
-  }) catch notation.BadLine(bad) {
-    fail Failure.bad_input(bad)
+    stream.print("{notation.answer_line(group, batch.answer(0))}\n")
   }
 }
 
@@ -90,11 +92,15 @@ spec fn agrees_with_scan(finder: any Finder, table: [Candidate]) -> Bool {
 
 fn run_bench(candidates: [Candidate], options: BenchOptions) {
   results = bench.run(RpSet.new(candidates), candidates, options.groups, options.seed)
-  Console.print("candidates:  {candidates.size.with_commas()}")
-  Console.print("groups:      {Int(options.groups).with_commas()}")
-  Console.print("with an RP:  {results.served.with_commas()}")
-  Console.print("The trie and the scan agree on every group.\n")
-  Console.print(results.times_text().trim_end())
+  stream.print("""
+    candidates:  {candidates.size.with_commas()}
+    groups:      {Int(options.groups).with_commas()}
+    with an RP:  {results.served.with_commas()}
+    The trie and the scan agree on every group.
+
+    {results.times_text().trim_end()}
+
+    """)
 }
 
 fn run(command: Command) {
@@ -129,6 +135,9 @@ fn main() -> u8 {
       bench.Disagreement(found) => io.report(1, "rp-lookup: {disagreement_message(found)}")
       Failure(failure) => io.report(2, "rp-lookup: {failure.message()}")
       io.Error(reason) => io.report(2, "rp-lookup: {reason}")
+      // A reader that has had enough, such as `head`, ends this quietly, as it would a C program.
+      stream.LostOutput(lost) if lost.cause.reason is :closed => 141
+      stream.LostOutput(lost) => io.report(101, "rp-lookup: output was lost: {lost.cause}")
     }
   }
 

@@ -127,6 +127,15 @@ test "lookup answers each line as it arrives, and doesn't wait after a bad one" 
   })
 }
 
+test "lookup ends quietly when its reader has gone" with scenarios {
+  with_tool(() => {
+    tool = start_command("lookup rps", has_piped_output: true)
+    tool.close_output()
+    tool.type_text("225.0.0.1\n")
+    expect tool.wait_for_exit(1s) == 141 and tool.stderr() == ""
+  })
+}
+
 test "bench reports agreement, and a time for each way" with scenarios {
   with_tool(() => {
     outcome = run_command("bench empty --groups 1000")

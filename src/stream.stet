@@ -55,6 +55,13 @@ type Input {
 
 type Outcome = lines(Int) | stopped(BadLine)
 
+pub data LostOutput { cause: io.Error }
+
+// Writes at once, since whoever sends the input may be waiting for this before they send more.
+pub fn print(bytes: [u8]) {
+  io.write_stdout(bytes) catch cause { fail LostOutput { cause } }
+}
+
 // Calls `convert` with runs of whole lines, each of which ends with LF, and prints what it adds to
 // the output, in order. It returns how many lines it was given. If it fails, what it has added is
 // the last that's printed, and this fails with the line's number in the whole input.
@@ -82,7 +89,7 @@ pub fn convert_lines(
       },
       (edit lines_before, take converted) => {
         (block, outcome) = take converted
-        print(block)
+        print_block(block)
         match outcome {
           :lines(count) => lines_before = line_total(lines_before, count)
           :stopped(bad) => fail BadLine { ..bad, number: line_total(lines_before, bad.number) }
@@ -96,12 +103,8 @@ fn line_total(before: Int, more: Int) -> Int {
   before.checked_add(more) else panic("the input has fewer than 2^63 lines")
 }
 
-fn print(take block: Block) {
-  Stdout.write(block.output.bytes())
-
-  // Another core may already be waiting for input, from someone who is waiting for this. If output
-  // is lost, the runtime reports that as the program ends.
-  _ = Stdout.flush()
+fn print_block(take block: Block) {
+  print(block.output.bytes())
   block.output.size = 0
   Spares.give_back(block)
 }

@@ -35,9 +35,13 @@ test "the cores keep the order however they take turns, and stop at a bad line" 
   simulate(() => convert_lines(16, copy_lines)) catch e {
     match e {
       BadLine(bad) => expect bad.number == 13 and Stdout.out == good.bytes
-      // The simulation also makes reads fail, and then the output stops early.
+      // The simulation also makes reads and writes fail, and then the output stops early.
       io.Error(_) => {
         expect Stdin.read_into.calls.any(call => call.result is not some(:ok(_) | :closed))
+        expect good.bytes.starts_with(Stdout.out)
+      }
+      LostOutput(_) => {
+        expect Stdout.write_unbuffered.calls.last()?.result != :done
         expect good.bytes.starts_with(Stdout.out)
       }
     }
@@ -52,6 +56,16 @@ test "only the first line loses a byte-order mark, and the last needs no LF" {
   Stdin.input = copy "\u{feff}a\n\u{feff}b".bytes
   convert_lines(each(1, 5, 100), copy_lines)
   expect Stdout.out == "a\n\u{feff}b\n".bytes
+}
+
+test "a failed write is what's reported, and nothing is written after it" {
+  Stdin.input = concat([numbered_lines(12), each("", "!\n")])
+  Stdout.write_unbuffered.answer_next(:failed(:full))
+  expect convert_lines(each(16, 1000), copy_lines) fails LostOutput {
+    cause: io.Error { reason: :full, .. },
+  }
+
+  expect Stdout.out.is_empty()
 }
 
 test "a failed read isn't taken for the end of the input" {
