@@ -151,6 +151,13 @@ test "bench reports agreement, and a time for each way" with scenarios {
   })
 }
 
+test "bench counts a repeated entry once" with scenarios {
+  with_tool(() => {
+    scenarios.write_file("twice", "{table_text}\n{table_text}")
+    expect run_command("bench twice --groups 100").stdout.starts_with("candidates:  3\n")
+  })
+}
+
 test "bench needs at least one group" with scenarios {
   with_tool(() => {
     outcome = run_command("bench rps --groups {each("0", "-1", "4294967296", "many")}")
