@@ -158,6 +158,26 @@ test "bench counts a repeated entry once" with scenarios {
   })
 }
 
+test "repeating entries changes nothing that a command prints, but for its times" (picks: List<u8>)
+    with scenarios {
+  // Some share a range, and some an RP. The last is the first again, written in another way.
+  entries = table_text.lines() + ["239.1.2.0/30 10.0.0.9", "239.0.0.0/08 10.0.0.9 # again"]
+  chosen = picks.first_items(20).map(pick => pick % entries.size)
+  var firsts = List<Int>()
+  for pick in chosen { firsts.push_unique(pick % (entries.size - 1)) }
+
+  command = each("bench --groups 100", "lookup", "lookup --scan")
+  with_tool(() => {
+    [once, repeated] = [firsts, chosen].map(positions => {
+      scenarios.write_file("drawn", positions.map(at => entries[at]).join("\n"))
+      outcome = run_command("{command} drawn", input: "239.1.2.3\n239.1.2.4\n239.2.0.0\n")
+      CommandResult { ..outcome, stdout: outcome.stdout.cut_text("\n\n").0 }
+    }) else panic("there are two tables")
+
+    expect once.exit_code == 0 and repeated == once
+  })
+}
+
 test "bench needs at least one group" with scenarios {
   with_tool(() => {
     outcome = run_command("bench rps --groups {each("0", "-1", "4294967296", "many")}")
