@@ -90,7 +90,9 @@ spec fn agrees_with_scan(finder: any Finder, table: [Candidate]) -> Bool {
   every group: Address { finder.answer_for(group) == election.scan(table, group) }
 }
 
-fn run_bench(candidates: [Candidate], options: BenchOptions) {
+fn run_bench(entries: [Candidate], options: BenchOptions) {
+  // Repeats would slow only the scan. The rest stay in the table's order.
+  candidates = Set.of(entries).keys()
   results = bench.run(RpSet.new(candidates), candidates, options.groups, options.seed)
   stream.print("""
     candidates:  {candidates.size.with_commas()}
