@@ -49,13 +49,20 @@ fn load(table: Path) -> List<Candidate> {
 }
 
 // Prints the answer for each operand, or if there are none, for each line of standard input.
-fn answer_groups(operands: [Text], finder: any Finder) {
+fn answer_groups<F: Finder>(operands: [Text], finder: F) {
+  claim before answer_operands<F>(_, used) { have_same_answers(used, finder) }
+  claim before answers.answer_lines<F>(_, _, used) { have_same_answers(used, finder) }
+
   if not operands.is_empty() { return answer_operands(operands, finder) }
   stream.convert_lines((text, edit output) => {
     answers.answer_lines(text, edit output, finder)
   }) catch notation.BadLine(bad) {
     fail Failure.bad_input(bad)
   }
+}
+
+spec fn have_same_answers(a: any Finder, b: any Finder) -> Bool {
+  every group: Address { a.answer_for(group) == b.answer_for(group) }
 }
 
 fn answer_operands(operands: [Text], finder: any Finder) {
@@ -108,6 +115,9 @@ fn run_bench(entries: [Candidate], options: BenchOptions) {
 fn run(command: Command) {
   // Any other way to print would carry on in silence when its output was lost.
   claim never uses Stdout except [io.write_stdout]
+
+  // Groups are looked up in the whole table, just as it was read.
+  claim before lookup(candidates, _, _) { load returned candidates }
 
   match command {
     :lookup(table, groups, options) => lookup(load(table.path()), groups, options)
