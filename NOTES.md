@@ -4,7 +4,12 @@
 - **Is IPv4 enough?** SPEC.md names no address family. Groups and rendezvous points are IPv4 here,
   and an IPv6 address is refused with a message.
 - **Should addresses outside 224.0.0.0/4 be refused?** SPEC.md gives no such limit, so any address
-  may be a group, a range or a rendezvous point. A range of 0.0.0.0/0 serves every group.
+  may be a group, a range or a rendezvous point. A range of 0.0.0.0/0 serves every group, and an RP
+  of 0.0.0.0 or 239.1.1.1 can win, though no router could have that address.
+- **Should a table that may have been cut short be refused?** Its last line needs no LF, so one that's
+  cut inside `10.0.0.12` gives the RP 10.0.0.1, with no warning. An empty table is valid too, so one
+  that's read just as it's being overwritten can answer `none` for every group. Refusing both would
+  also refuse some tables that were written by hand, and would still miss a cut between two lines.
 
 ## Rules that must always hold
 1. The trie and the scan always pick the same rendezvous point.
@@ -15,6 +20,7 @@
 6. A trie lookup never touches the heap.
 7. A table or a group is read as it's written or is refused, and an answer is printed as it was chosen.
 8. No table or group makes `lookup` panic.
+9. Output is never lost in silence, unless its reader has closed the pipe.
 
 ## Other rules
 - The hash is the same on every machine and in every release, since routers that ran different
@@ -29,6 +35,6 @@
 - `lookup` skips blank lines, comments and a leading byte-order mark on standard input, as in a table.
 - `lookup` stops at the first bad group, after it has printed the answers before it.
 - `lookup` stops as soon as an answer can't be written, and reports that ahead of a later bad group.
-  If its reader has closed the pipe, it exits quietly with 141.
+  If its reader has closed the pipe, it exits with 141.
 - `lookup` answers each line of standard input as it arrives, without waiting for more.
 - `bench` uses its groups again if there are too few for 16 rounds of timing, but counts each once.
