@@ -1,16 +1,5 @@
 # Notes
 
-## Open questions
-- **Is IPv4 enough?** SPEC.md names no address family. Groups and rendezvous points are IPv4 here,
-  and an IPv6 address is refused with a message.
-- **Should addresses outside 224.0.0.0/4 be refused?** SPEC.md gives no such limit, so any address
-  may be a group, a range or a rendezvous point. A range of 0.0.0.0/0 serves every group, and an RP
-  of 0.0.0.0 or 239.1.1.1 can win, though no router could have that address.
-- **Should a table that may have been cut short be refused?** Its last line needs no LF, so one that's
-  cut inside `10.0.0.12` gives the RP 10.0.0.1, with no warning. An empty table is valid too, so one
-  that's read just as it's being overwritten can answer `none` for every group. Refusing both would
-  also refuse some tables that were written by hand, and would still miss a cut between two lines.
-
 ## Rules that must always hold
 1. The trie and the scan always pick the same rendezvous point.
 2. The chosen range contains the group, and no range that contains it is more specific.
@@ -21,17 +10,25 @@
 7. A table or a group is read as it's written or is refused, and an answer is printed as it was chosen.
 8. No table or group makes `lookup` panic.
 9. Output is never lost in silence, unless its reader has closed the pipe.
+10. No answer names a range outside 224.0.0.0/4, or an RP that isn't unicast. A unicast address is
+    from 1.0.0.0 to 126.255.255.255, or from 128.0.0.0 to 223.255.255.255.
 
 ## Other rules
 - The hash is the same on every machine and in every release, since routers that ran different
   hashes would split traffic.
-- One bad line refuses the whole table, and the message gives the line's number.
+- Groups, ranges and RPs are IPv4. An IPv6 address is refused.
+- One bad line refuses the whole table, and the message gives the number of the first, of any kind.
+- A line is bad if its range isn't wholly inside 224.0.0.0/4 or its RP isn't unicast, even if the
+  entry could never win. If both are so, the message is about the range. If the line is also
+  malformed, the message is about that.
+- A group outside 224.0.0.0/4 is no error, and gets `none`.
 - A range has to have a prefix length, and no bits set after the prefix. 239.1.0.0/8 is refused,
   since it's probably a slip. So is an address with a leading zero, which some tools read as octal.
 - A line ends with LF or CR LF. One that has a CR inside it is refused, even in a comment, since an
   editor may show the rest as another line.
 - A prefix length may have leading zeros, so /08 is /8.
-- An empty table is valid, and an entry that's repeated counts once.
+- A table that may have been cut short is accepted: its last line needs no LF, and it may be empty.
+- An entry that's repeated counts once.
 - `lookup` skips blank lines, comments and a leading byte-order mark on standard input, as in a table.
 - `lookup` stops at the first bad group, after it has printed the answers before it.
 - `lookup` stops as soon as an answer can't be written, and reports that ahead of a later bad group.
