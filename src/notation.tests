@@ -1,7 +1,9 @@
+import ./helpers { made_allowed }
+
 test "a table can have comments, blank lines, tabs and CR LF" {
-  expect parse_table("# RPs\r\n\r\n 239.1.0.0/16\t10.0.0.1  # site A\r\n0.0.0.0/0 10.0.0.2") == [
+  expect parse_table("# RPs\r\n\r\n 239.1.0.0/16\t10.0.0.1  # site A\r\n224.0.0.0/4 10.0.0.2") == [
     Candidate { range: Range { first: 0xef01_0000, length: 16 }, rp: 0x0a00_0001 },
-    Candidate { range: Range { first: 0, length: 0 }, rp: 0x0a00_0002 },
+    Candidate { range: Range { first: 0xe000_0000, length: 4 }, rp: 0x0a00_0002 },
   ]
 }
 
@@ -20,7 +22,8 @@ test "a table can be empty" {
   expect parse_table(each("", "\n", "# nothing yet")).is_empty()
 }
 
-test "a table reads back as it was written" (candidates: List<Candidate>) {
+test "a table reads back as it was written" (drawn: List<Candidate>) {
+  candidates = drawn.map(made_allowed)
   lines = candidates.map(entry => "{range_text(entry.range)} {address_text(entry.rp)}\n")
   expect parse_table(lines.join("")) == candidates
 }

@@ -1,4 +1,5 @@
 import sim
+import ./helpers { made_allowed }
 import ./notation { BadLine }
 
 type Outcome = accepted(List<Candidate>) | refused(BadLine)
@@ -8,12 +9,17 @@ fn expect_plain_table(text: Str) {
     == (Outcome.accepted(notation.parse_table(text)) catch bad { :refused(bad) })
 }
 
-fn any_line() -> Text {
-  length = PrefixLength(Sim.below(33))
-  first = notation.address_text(Range.around(Address(Sim.below(1 << 32)), length).first)
-  rp = notation.address_text(Address(Sim.below(1 << 32)))
+fn any_entry() -> Candidate {
+  range = Range.around(Address(Sim.below(1 << 32)), PrefixLength(Sim.below(33)))
+  Candidate { range, rp: Address(Sim.below(1 << 32)) }
+}
+
+fn any_line(entry: Candidate) -> Text {
+  length = entry.range.length
+  first = notation.address_text(entry.range.first)
+  rp = notation.address_text(entry.rp)
   match Sim.below(20) {
-    0 => sim.one_of(["", "# a note", "1.0.0.0/8 1.1.1.1 # a note", "1.0.0.0/008 1.1.1.1"])
+    0 => sim.one_of(["", "# a note", "225.0.0.0/8 1.1.1.1 # a note", "225.0.0.0/008 1.1.1.1"])
     1 => "{first}/{length}{sim.one_of(["  ", "\t"])}{rp}"
     2 => " {first}/{length} {rp}\r"
     else => "{first}/{length} {rp}"
@@ -21,8 +27,9 @@ fn any_line() -> Text {
 }
 
 test "generated tables are read as the plain parser reads them" (count: u8) {
-  text = List.filled_by(count, _ => any_line()).join("\n")
+  text = List.filled_by(count, _ => any_line(made_allowed(any_entry()))).join("\n")
   trace(text)
+  _ = parse_table(text)  // If it were refused, the later lines wouldn't be compared.
   expect_plain_table("{sim.one_of(["", notation.byte_order_mark])}{text}{sim.one_of(["", "\n"])}")
 }
 
@@ -49,7 +56,7 @@ test "a bad line has its number in the whole table" {
 
 // The proofs would also pass if the shortcut left every line to the plain parser, which is slower.
 test "the shortcut reads every line that's written in the usual way" (candidates: List<Candidate>) {
-  entries = candidates.first_items(capacity)
+  entries = candidates.first_items(capacity).map(made_allowed)
   text = entries
     .map(entry => {
       first = notation.address_text(entry.range.first)

@@ -7,6 +7,8 @@ import random
 import subprocess
 
 LAST = 2**32 - 1
+MULTICAST = range(0xE0000000, 0xF0000000)
+UNICAST = [range(0x01000000, 0x7F000000), range(0x80000000, 0xE0000000)]
 
 # These two RPs have the same hash for this group.
 TIED_GROUP, TIED_RPS = 0xEF010203, [0x0A008720, 0x0A0097AC]
@@ -42,22 +44,38 @@ def any_address(rng):
     return sum(rng.randrange(rng.choice([10, 100, 256])) << shift for shift in (0, 8, 16, 24))
 
 
+def is_unicast(address):
+    return any(address in span for span in UNICAST)
+
+
+def any_rp(rng):
+    if rng.randrange(5) == 0:
+        return rng.choice(UNICAST)[rng.choice([0, -1])]
+    address = any_address(rng)
+    return address if is_unicast(address) else any_rp(rng)
+
+
+def any_multicast(rng):
+    return MULTICAST[any_address(rng) % len(MULTICAST)]
+
+
 # The ranges nest around a few addresses, and some have more RPs than fit in one quad.
 def any_table(rng, count, shortest):
-    centers = [0, LAST] + [any_address(rng) for _ in range(3)]
+    centers = [MULTICAST[0], MULTICAST[-1]] + [any_multicast(rng) for _ in range(3)]
     table = [entry(TIED_GROUP, 32, rp) for rp in TIED_RPS]
     for _ in range(count):
-        address = rng.choice(centers) ^ rng.getrandbits(rng.randint(1, 32))
+        address = rng.choice(centers) ^ rng.getrandbits(rng.randint(1, 28))
         length = rng.randint(shortest, 32)
         for _ in range(rng.choice([1, 1, 2, 4, 5, 9])):
-            table.append(entry(address, length, rng.choice([0, LAST] + [any_address(rng)] * 8)))
+            table.append(entry(address, length, any_rp(rng)))
     return table
 
 
 def groups_for(rng, table):
-    groups = {TIED_GROUP} | {any_address(rng) for _ in range(200)}
+    groups = {0, LAST, TIED_GROUP} | {any_address(rng) for _ in range(200)}
+    groups |= {any_multicast(rng) for _ in range(200)}
     for span, _, _ in table:
-        groups |= {(span[0] - 1) & LAST, span[0], rng.choice(span), span[-1], (span[-1] + 1) & LAST}
+        groups |= {span[0] - 1, span[0], rng.choice(span), span[-1], span[-1] + 1}
     return rng.sample(sorted(groups), len(groups))
 
 
@@ -86,4 +104,4 @@ def check(seed, count, shortest):
 
 assert len({hash_of(TIED_GROUP, rp) for rp in TIED_RPS}) == 1
 for seed in range(24):
-    check(seed, count=[0, 5, 40, 300][seed % 4], shortest=[0, 8, 18][seed % 3])
+    check(seed, count=[0, 5, 40, 300][seed % 4], shortest=[4, 8, 18][seed % 3])
