@@ -9,10 +9,9 @@ import extra/timing
 import ./batch { Batch, capacity }
 import ./batch_scan { Columns }
 import ./election { Candidate }
-import ./ranges { Address, Range }
+import ./ranges { Address, multicast }
 import ./rp_set { RpSet }
 
-const multicast = Range { first: 0xe000_0000, length: 4 }
 const round_size = 32 * capacity
 
 // If there are too few groups for this many rounds, they're used again.

@@ -1,4 +1,5 @@
 import ./helpers { set_answer }
+import ./ranges { Range }
 
 const narrow = Candidate { range: Range { first: 0xef01_0204, length: 30 }, rp: 1 }
 

@@ -49,6 +49,68 @@ test "a table that's bad or missing gives no answers" with scenarios {
   })
 }
 
+const not_multicast = "expected a multicast range, wholly inside 224.0.0.0/4"
+const not_unicast = "expected a unicast RP, whose first number is from 1 to 223 and isn't 127"
+
+test "every command refuses a table with an entry that no router could use" with scenarios {
+  command = each("lookup t 239.1.2.3", "lookup t", "lookup t --scan", "bench t --groups 1000")
+  (text, number, message) = each(
+    ("239.0.0.0/8 10.0.1.1\n239.1.0.0/16 255.255.0.0\n", 2, not_unicast),
+    ("239.0.0.0/8   10.0.1.1\r\n139.1.0.0/16  10.0.2.1  # video\r\n", 2, not_multicast),
+    ("239.0.0.0/8 10.0.1.1\n224.0.0.0/3 10.0.0.1\n", 2, not_multicast),
+    ("10.0.2.1/32 239.1.0.0\n", 1, not_multicast),
+    // The last entry could never win.
+    ("239.1.2.3/32 10.0.0.1\n239.1.2.2/32 10.0.0.1\n239.1.2.2/31 0.255.255.255", 3, not_unicast),
+    ("10.1.0.0/8 0.0.0.0\n", 1, "the range's address has bits set after its prefix"),
+  )
+
+  with_tool(() => {
+    scenarios.write_file("t", text)
+    expect run_command(command, input: "239.1.2.3\n")
+      == refusal("line {number} of the table: {message}")
+  })
+}
+
+test "the first bad line is named, whatever its kind" with scenarios {
+  (impossible, malformed, message) = each(
+    (131, 135, not_unicast),
+    (135, 131, "expected a range and an RP, as in 239.1.0.0/16 10.0.0.1"),
+  )
+
+  var lines = List.filled_by(140, i => "239.{i + 1}.0.0/16 10.0.0.{i + 1}\n")
+  lines[impossible - 1] = "239.{impossible}.0.0/16 127.0.0.1\n"
+  lines[malformed - 1] = "239.{malformed}.0.0/16\n"
+  with_tool(() => {
+    scenarios.write_file("t", lines.join(""))
+    expect run_command("lookup t 239.1.2.3") == refusal("line 131 of the table: {message}")
+  })
+}
+
+test "entries at the limits are served, and a group that isn't multicast gets none" with scenarios {
+  text = """
+    224.0.0.0/4 1.0.0.0
+    224.0.0.0/32 126.255.255.255
+    239.255.255.254/31 128.0.0.0
+    239.255.255.255/32 223.255.255.255
+    """
+  stdout = """
+    223.255.255.255 none
+    224.0.0.0 126.255.255.255 224.0.0.0/32
+    224.0.0.1 1.0.0.0 224.0.0.0/4
+    239.255.255.254 128.0.0.0 239.255.255.254/31
+    239.255.255.255 223.255.255.255 239.255.255.255/32
+    240.0.0.0 none
+    10.0.0.1 none
+
+    """
+  input = stdout.lines().map(line => "{line.cut(' ').0}\n").join("")
+  with_tool(() => {
+    scenarios.write_file("t", text)
+    expect run_command(each("lookup t", "lookup t --scan"), input: input)
+      == CommandResult { stdout }
+  })
+}
+
 test "a comment doesn't swallow the lines after it when they end with a lone CR" with scenarios {
   advice = "expected LF or CR LF at the end of each line, but found a lone CR"
   with_tool(() => {

@@ -13,6 +13,8 @@ pub table Problem | message: LogLine {
   bad_length      | "expected a prefix length from 0 to 32"
   stray_bits      | "the range's address has bits set after its prefix"
   bad_rp          | "expected the RP's IPv4 address, such as 10.0.0.1"
+  not_multicast   | "expected a multicast range, wholly inside 224.0.0.0/4"
+  not_unicast     | "expected a unicast RP, whose first number is from 1 to 223 and isn't 127"
   bad_group       | "expected a group's IPv4 address, such as 239.1.2.3"
   lone_cr         | "expected LF or CR LF at the end of each line, but found a lone CR"
 }
@@ -56,7 +58,7 @@ pub spec fn lines_of(text: [u8]) -> [[u8]] {
   text[start..].parts('\n')
 }
 
-// A line has an entry, or else nothing but space and a comment.
+// A line has an allowed entry, or else nothing but space and a comment.
 pub spec fn is_good_line(line: [u8]) -> Bool {
   is_one_line(line) and (uncommented(line).is_empty() or not entries_on(line).is_empty())
 }
@@ -65,7 +67,23 @@ pub spec fn is_good_line(line: [u8]) -> Bool {
 pub spec fn is_one_line(line: [u8]) -> Bool { not line.trim().has('\r') }
 
 pub spec fn entries_on(line: [u8]) -> [Candidate] {
-  if entry_in(uncommented(line)) is some(candidate) { [candidate] } else { [] }
+  candidate = entry_in(uncommented(line)) else return []
+  if is_allowed(candidate) { [candidate] } else { [] }
+}
+
+// A router could use this entry.
+pub spec fn is_allowed(candidate: Candidate) -> Bool {
+  is_allowed_range(candidate.range) and is_allowed_rp(candidate.rp)
+}
+
+// All of it is from 224.0.0.0 to 239.255.255.255.
+spec fn is_allowed_range(range: Range) -> Bool {
+  0xe000_0000 <= range.first and range.first + (1 << (32 - range.length)) - 1 <= 0xefff_ffff
+}
+
+// It's from 1.0.0.0 to 126.255.255.255, or from 128.0.0.0 to 223.255.255.255.
+spec fn is_allowed_rp(rp: Address) -> Bool {
+  0x0100_0000 <= rp <= 0x7eff_ffff or 0x8000_0000 <= rp <= 0xdfff_ffff
 }
 
 pub spec fn is_entry(line: [u8], candidate: Candidate) -> Bool {
@@ -106,7 +124,18 @@ pub fn add_line(edit candidates: List<Candidate>, line: [u8], number: Int) {
   claim if fails bad { bad.number == number }
 
   entry = (content_of(line) catch problem { fail BadLine { number, problem } }) else return
-  candidates.push(parse_entry(entry) catch problem { fail BadLine { number, problem } })
+  candidate = parse_entry(entry) catch problem { fail BadLine { number, problem } }
+  if why_impossible(candidate) is some(problem) { fail BadLine { number, problem } }
+  candidates.push(candidate)
+}
+
+// Returns why no router could use the entry, or none if one could.
+pub inline fn why_impossible(candidate: Candidate) -> Problem? {
+  claim (result is none) == is_allowed(candidate)
+
+  if not candidate.range.is_multicast() { return :not_multicast }
+  if not ranges.is_unicast(candidate.rp) { return :not_unicast }
+  none
 }
 
 // Returns a line without its comment and the space around it, or none if nothing is left.
@@ -182,13 +211,14 @@ pub spec fn line_for(group: Address, answer: Candidate?) -> [u8] {
     + signed_decimal(range.length)
 }
 
-// Every entry can be written, and is read back as itself.
+// Every allowed entry can be written, and is read back as itself. Any other makes a bad line.
 pub proof fn entry_reads_back(candidate: Candidate, digits: [u8]) {
   require digits.parse_digits(10) == Int(candidate.range.length)
 
   spec (first, rp) = (ip_dotted(candidate.range.first), ip_dotted(candidate.rp))
   spec line = first + "/" + digits + " " + rp
-  claim is_entry(line, candidate) and not line.has('\n')
+  claim if is_allowed(candidate) { is_entry(line, candidate) } else { not is_good_line(line) }
+  claim not line.has('\n')
 
   ip_reads4(candidate.range.first)
   ip_reads4(candidate.rp)

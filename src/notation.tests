@@ -51,6 +51,39 @@ test "each kind of bad entry is refused" {
   expect problem_with("239.0.0.0/8 ::ffff:10.0.0.1") == :bad_rp
 }
 
+test "a range has to be wholly inside 224.0.0.0/4" {
+  inside = each("224.0.0.0/4", "224.0.0.0/32", "232.0.0.0/5", "239.255.255.255/32")
+  expect problem_with("{inside} 10.0.0.1") is none
+  outside = each("223.255.255.255/32", "240.0.0.0/32", "240.0.0.0/4", "224.0.0.0/3", "0.0.0.0/0")
+  expect problem_with("{outside} 10.0.0.1") == :not_multicast
+}
+
+test "an RP has to be unicast" {
+  unicast = each("1.0.0.0", "126.255.255.255", "128.0.0.0", "223.255.255.255")
+  expect problem_with("239.0.0.0/8 {unicast}") is none
+  other = each(
+    "0.0.0.0",
+    "0.255.255.255",
+    "127.0.0.0",
+    "127.255.255.255",
+    "224.0.0.0",
+    "240.0.0.0",
+    "255.255.255.255",
+  )
+
+  expect problem_with("239.0.0.0/8 {other}") == :not_unicast
+}
+
+test "a malformed entry is reported ahead of an impossible range, and that ahead of its RP" {
+  expect problem_with("10.0.0.0/8\r0.0.0.0") == :lone_cr
+  expect problem_with("10.0.0.0/8 0.0.0.0 7") == :bad_entry
+  expect problem_with("10.0.0.0 0.0.0.0") == :bad_range
+  expect problem_with("10.0.0.0/33 0.0.0.0") == :bad_length
+  expect problem_with("10.1.0.0/8 0.0.0.0") == :stray_bits
+  expect problem_with("10.0.0.0/8 10.0.0.256") == :bad_rp
+  expect problem_with("10.0.0.0/8 0.0.0.0") == :not_multicast
+}
+
 test "a line's number counts comments and blank lines" {
   expect parse_table("# RPs\n\n239.0.0.0/8 10.0.0.1\noops\n") fails BadLine { number: 4, .. }
 }

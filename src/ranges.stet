@@ -8,6 +8,15 @@ pub type PrefixLength = u8 where it <= 32
 // The addresses that share their first `length` bits with `first`.
 pub data Range { first: Address, length: PrefixLength } where first % size_of(length) == 0
 
+pub const multicast = Range { first: 0xe000_0000, length: 4 }
+
+// Returns whether a router could have this address.
+pub fn is_unicast(address: Address) -> Bool {
+  // Asking which side of 127 it's on would take a branch that the processor couldn't predict.
+  octet = address >> 24
+  1 <= octet <= 223 and octet != 127
+}
+
 // Returns how many addresses a range with this prefix length has.
 pub fn size_of(length: PrefixLength) -> Int { 1 << (32 - Int(length)) }
 
@@ -23,6 +32,11 @@ pub fn Range.contains(self, group: Address) -> Bool {
   claim result == @covers(group)
 
   Int(group ^ @first) < size_of(@length)
+}
+
+// Returns whether the whole range is inside the multicast block.
+pub fn Range.is_multicast(self) -> Bool {
+  @length >= multicast.length and multicast.contains(@first)
 }
 
 // What it means to contain a group, for claims.

@@ -116,7 +116,8 @@ inline fn Shortcut.entry(self, line: Size) -> Candidate? {
   require line < capacity
 
   if @range_rows.widths[line] == 0 or @rp_rows.widths[line] == 0 { return none }
-  Candidate { range: try range_at(@firsts[line], @lengths[line]), rp: @rps[line] }
+  candidate = Candidate { range: try range_at(@firsts[line], @lengths[line]), rp: @rps[line] }
+  if notation.why_impossible(candidate) is none { candidate } else { none }
 }
 
 // If the word's bytes start with one or two digits and a space, this returns the number, and the

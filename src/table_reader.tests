@@ -33,6 +33,12 @@ test "generated tables are read as the plain parser reads them" (count: u8) {
   expect_plain_table("{sim.one_of(["", notation.byte_order_mark])}{text}{sim.one_of(["", "\n"])}")
 }
 
+test "the two agree on any entry, wherever it stands among allowed ones" (entry: Candidate) {
+  var lines = List.filled_by(Sim.below(2 * capacity), _ => any_line(made_allowed(any_entry())))
+  lines.insert(Sim.below(lines.size + 1), any_line(entry))
+  expect_plain_table("{lines.join("\n")}{sim.one_of(["", "\n"])}")
+}
+
 test "the two agree whichever byte is changed" {
   line = each("224.0.0.0/4 1.2.3.4\n", "239.1.2.128/25 10.0.0.1\n")
   for at in 0..line.size {
@@ -45,9 +51,16 @@ test "the two agree whichever byte is changed" {
 
 test "a bad line has its number in the whole table" {
   before = each(0, capacity - 1, capacity, 600)
-  text = "{"239.0.0.0/8 10.0.0.1\n".repeat(before)}239.1.0.0/8 10.0.0.1{each("", "\n")}"
+  (line, problem) = each(
+    ("239.1.0.0/8 10.0.0.1", notation.Problem.stray_bits),
+    ("139.1.0.0/16 10.0.0.1", notation.Problem.not_multicast),
+    ("239.1.0.0/16 0.0.0.0", notation.Problem.not_unicast),
+  )
+
+  after = each("", "\n", "\r\n", " # a note\n", "\noops\n", "\n0.0.0.0/0 0.0.0.0\n")
+  text = "{"239.0.0.0/8 10.0.0.1\n".repeat(before)}{line}{after}"
   _ = parse_table(text) catch bad {
-    expect bad == BadLine { number: before + 1, problem: :stray_bits }
+    expect bad == BadLine { number: before + 1, problem }
     return
   }
 

@@ -39,6 +39,7 @@ proof fn usual_line_has_entry(
   require is_line(text, start, end), length == candidate.range.length, 0 <= rp_at <= text.size
   require starts_with_address(text[start..], candidate.range.first, length_at - 1 - start, '/')
   require starts_with_address(text[rp_at..], candidate.rp, rp_end - rp_at, '\n')
+  require notation.is_allowed(candidate)
 
   claim notation.is_entry(text[start..end - 1], candidate)
 
