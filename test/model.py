@@ -1,6 +1,7 @@
 #!/usr/bin/env python3
-# Compares the built program, $PROGRAM, with a model that's written from SPEC.md and shares no code
-# with it. The proofs are about the source, and this runs the processor's own vector instructions.
+# Compares the built program, $PROGRAM, with a model that's written from SPEC.md and NOTES.md, and
+# shares no code with it. The proofs are about the source, and this runs the processor's own vector
+# instructions.
 import ipaddress
 import os
 import random
@@ -85,6 +86,14 @@ def as_text(rng, lines):
     return "".join(rng.choice(forms).format(line) for line in lines).encode()
 
 
+def write_table(rng, table):
+    lines = [f"{dotted(span[0])}/{length} {dotted(rp)}" for span, length, rp in table]
+    text = as_text(rng, lines)
+    with open("table", "wb") as file:
+        file.write(text)
+    return text
+
+
 def check(seed, count, shortest):
     rng = random.Random(seed)
     table = any_table(rng, count, shortest)
@@ -92,16 +101,54 @@ def check(seed, count, shortest):
     expected = [answer_line(table, group) for group in groups]
     for options in ([], ["--scan"]):
         rng.shuffle(table)
-        lines = [f"{dotted(span[0])}/{length} {dotted(rp)}" for span, length, rp in table]
-        with open("table", "wb") as file:
-            file.write(as_text(rng, lines))
-
+        write_table(rng, table)
         command = [os.environ["PROGRAM"], "lookup", "table"] + options
         output = subprocess.check_output(command, input=as_text(rng, map(dotted, groups)))
         for got, wanted in zip(output.decode().split("\n"), expected + [""], strict=True):
             assert got == wanted, f"seed {seed} {options}: got {got!r}, not {wanted!r}"
 
 
+# Returns the number of the first line that no router could use, and the word for what's wrong.
+def first_impossible(text):
+    for number, line in enumerate(text.decode().split("\n"), 1):
+        words = line.partition("#")[0].split()
+        if not words:
+            continue
+        if not ipaddress.IPv4Network(words[0]).subnet_of(ipaddress.IPv4Network("224.0.0.0/4")):
+            return number, "multicast"
+        if not is_unicast(int(ipaddress.IPv4Address(words[1]))):
+            return number, "unicast"
+    return None
+
+
+# Puts two entries that may be impossible in a good table, and returns what was wrong, if anything.
+def check_refusal(seed):
+    rng = random.Random(seed)
+    table = any_table(rng, rng.choice([0, 5, 100]), 4)
+    ends = [end for span in [MULTICAST] + UNICAST for end in (span[0], span[-1])]
+    odd = [0, LAST, any_address(rng)] + [end + step for end in ends for step in (-1, 0, 1)]
+    for _ in range(2):
+        address = rng.choice([any_multicast(rng), rng.choice(odd)])
+        rp = rng.choice([any_rp(rng), rng.choice(odd)])
+        table.insert(rng.randint(0, len(table)), entry(address, rng.randint(0, 32), rp))
+
+    bad = first_impossible(write_table(rng, table))
+    options = rng.choice([["lookup"], ["lookup", "--scan"], ["bench", "--groups", "1"]])
+    command = [os.environ["PROGRAM"]] + options + ["table"]
+    got = subprocess.run(command, input="239.1.2.3\n", capture_output=True, text=True)
+    if bad is None:
+        assert (got.returncode, got.stderr) == (0, ""), f"seed {seed}: {got}"
+        return None
+
+    number, word = bad
+    start = f"rp-lookup: line {number} of the table: expected a {word} "
+    assert (got.returncode, got.stdout) == (2, ""), f"seed {seed}: {got}"
+    assert got.stderr.startswith(start), f"seed {seed}: {got}, not {start!r}"
+    return word
+
+
 assert len({hash_of(TIED_GROUP, rp) for rp in TIED_RPS}) == 1
 for seed in range(24):
     check(seed, count=[0, 5, 40, 300][seed % 4], shortest=[4, 8, 18][seed % 3])
+
+assert {check_refusal(seed) for seed in range(300)} == {None, "multicast", "unicast"}
