@@ -44,12 +44,15 @@ fn load(table: Path) -> List<Candidate> {
     any io.read(from, _) returned text { from == table and notation.is_table(text, result) }
   }
 
+  claim if succeeds { notation.are_allowed(result) }
+
   text = io.read(table)
   table_reader.parse_table(text) catch bad { fail Failure.bad_table(bad) }
 }
 
 // Prints the answer for each operand, or if there are none, for each line of standard input.
 fn answer_groups<F: Finder>(operands: [Text], finder: F) {
+  proved require every group: Address { is_routable(group, finder.answer_for(group)) }
   claim before answer_operands<F>(_, used) { have_same_answers(used, finder) }
   claim before answers.answer_lines<F>(_, _, used) { have_same_answers(used, finder) }
 
@@ -58,6 +61,14 @@ fn answer_groups<F: Finder>(operands: [Text], finder: F) {
     answers.answer_lines(text, edit output, finder)
   }) catch notation.BadLine(bad) {
     fail Failure.bad_input(bad)
+  }
+}
+
+// An answer never sends a router to an RP that can't exist, or takes in any traffic but multicast.
+spec fn is_routable(group: Address, answer: Candidate?) -> Bool {
+  Candidate { range, rp } = answer else return true
+  rp >> 24 is not 0 | 127 | 224..=255 and group >> 28 == 0xe and every other: Address {
+    if range.covers(other) { other >> 28 == 0xe }
   }
 }
 
@@ -82,6 +93,8 @@ fn answer_operands(operands: [Text], finder: any Finder) {
 }
 
 fn lookup(take candidates: List<Candidate>, operands: [Text], options: LookupOptions) {
+  proved require notation.are_allowed(candidates)
+
   // Whichever way is chosen, it has the plain scan's answers for this table.
   claim before answer_groups<RpSet>(_, set) { agrees_with_scan(set, old candidates) }
   claim before answer_groups<Columns>(_, columns) { agrees_with_scan(columns, old candidates) }

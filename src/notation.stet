@@ -76,6 +76,10 @@ pub spec fn is_allowed(candidate: Candidate) -> Bool {
   is_allowed_range(candidate.range) and is_allowed_rp(candidate.rp)
 }
 
+pub spec fn are_allowed(candidates: [Candidate]) -> Bool {
+  every candidate in candidates { is_allowed(candidate) }
+}
+
 // All of it is from 224.0.0.0 to 239.255.255.255.
 spec fn is_allowed_range(range: Range) -> Bool {
   0xe000_0000 <= range.first and range.first + (1 << (32 - range.length)) - 1 <= 0xefff_ffff

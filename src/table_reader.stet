@@ -12,7 +12,11 @@ import ./ranges { Address, PrefixLength, Range }
 
 pub fn parse_table(text: [u8]) -> List<Candidate> {
   claim same as notation.parse_table
-  claim if succeeds { notation.is_table(text, result) }
+  claim succeeds == every line in notation.lines_of(text) { notation.is_good_line(line) }
+  claim if succeeds {
+    notation.is_table(text, result) and notation.are_allowed(result)
+  }
+
   claim never panics
   claim terminates
 
