@@ -12,6 +12,11 @@
 9. Output is never lost in silence, unless its reader has closed the pipe.
 10. No answer names a range outside 224.0.0.0/4, or an RP that isn't unicast. A unicast address is
     from 1.0.0.0 to 126.255.255.255, or from 128.0.0.0 to 223.255.255.255.
+11. `diff` counts or lists a compared group exactly when `lookup` gives it different RPs in the two
+    tables, or an RP in only one. It does so once, and under the very answers that `lookup` gives.
+    None is missed or estimated.
+12. Reordering or repeating the lines of either table, or of the file of groups, never changes what
+    `diff` prints.
 
 ## Other rules
 - The hash is the same on every machine and in every release, since routers that ran different
@@ -35,3 +40,9 @@
   If its reader has closed the pipe, it exits with 141.
 - `lookup` answers each line of standard input as it arrives, without waiting for more.
 - `bench` uses its groups again if there are too few for 16 rounds of timing, but counts each once.
+- `diff` reads all its files before it prints anything, and reports the first fault of OLD, NEW and
+  FILE, in that order. A bad line in a table refuses it even if `--only` leaves that range out.
+- In the file of groups, a line with a prefix length is a range, even a /32. So 10.0.0.1 is skipped,
+  but 10.0.0.1/32 is refused. So is a line with two words, such as a table's.
+- `diff` stops as soon as its output can't be written, and exits with 101, or with 141 if its reader
+  has closed the pipe. That holds even if nothing moves.
