@@ -25,6 +25,9 @@ pub fn Range.around(address: Address, length: PrefixLength) -> Range {
   Range { first: Address(address - address % size_of(length)), length }
 }
 
+// Returns the number just past the range's last address.
+pub fn Range.end(self) -> Int { @first + size_of(@length) }
+
 // A key that sorts ranges by their first address, and each before the ranges inside it.
 pub fn Range.order(self) -> Int { Int(@first) * 64 + @length }
 
