@@ -1,17 +1,20 @@
 // rp-lookup lookup TABLE [GROUP...] [--scan]
 // rp-lookup bench TABLE [--groups N] [--seed N]
+// rp-lookup diff OLD NEW
 //
-// Exits with 1 if the trie and the scan disagree, with 2 for a bad command line or input that's
-// malformed or can't be read, and with 101 if output was lost.
+// Exits with 1 if the trie and the scan disagree or if a group moves, with 2 for a bad command line
+// or input that's malformed or can't be read, and with 101 if output was lost.
 import cli
 import io
 import ./answers
 import ./batch { Batch, Finder }
 import ./batch_scan { Columns }
 import ./bench
+import ./comparison { Comparison }
+import ./diff
 import ./election { Candidate }
 import ./notation
-import ./ranges { Address }
+import ./ranges { Address, multicast }
 import ./rp_set { RpSet }
 import ./stream
 import ./table_reader
@@ -23,6 +26,8 @@ type Command =
   | lookup(table: cli.File, groups: List<Text>, LookupOptions)
   // check that the trie and the scan agree on random groups, and time them
   | bench(table: cli.File, BenchOptions)
+  // show which groups get a different RP, and exit with 1 if any do
+  | diff(old: cli.File, new: cli.File)
 
 data LookupOptions {
   scan: Bool,  // use the linear scan in place of the trie
@@ -37,9 +42,17 @@ type GroupCount = u32 where it >= 1
 
 Command is cli.Cli
 
-type Failure = bad_table(notation.BadLine) | bad_input(notation.BadLine) | bad_operand(Text)
+// What a message calls each thing that has lines.
+table Source | title: LogLine {
+  sole_table | "the table"
+  old_table  | "the old table"
+  new_table  | "the new table"
+  input      | "the input"
+}
 
-fn load(table: Path) -> List<Candidate> {
+type Failure = bad_line(Source, notation.BadLine) | bad_operand(Text)
+
+fn load(table: Path, source: Source) -> List<Candidate> {
   claim if succeeds {
     any io.read(from, _) returned text { from == table and notation.is_table(text, result) }
   }
@@ -47,7 +60,7 @@ fn load(table: Path) -> List<Candidate> {
   claim if succeeds { notation.are_allowed(result) }
 
   text = io.read(table)
-  table_reader.parse_table(text) catch bad { fail Failure.bad_table(bad) }
+  table_reader.parse_table(text) catch bad { fail Failure.bad_line(source, bad) }
 }
 
 // Prints the answer for each operand, or if there are none, for each line of standard input.
@@ -60,7 +73,7 @@ fn answer_groups<F: Finder>(operands: [Text], finder: F) {
   stream.convert_lines((text, edit output) => {
     answers.answer_lines(text, edit output, finder)
   }) catch notation.BadLine(bad) {
-    fail Failure.bad_input(bad)
+    fail Failure.bad_line(:input, bad)
   }
 }
 
@@ -125,7 +138,15 @@ fn run_bench(entries: [Candidate], options: BenchOptions) {
     """)
 }
 
-fn run(command: Command) {
+// Returns whether any group moves.
+fn run_diff(old_file: Path, new_file: Path) -> Bool {
+  old_table = load(old_file, :old_table)
+  new_table = load(new_file, :new_table)
+  diff.print_report(Comparison(old_table, new_table, [multicast])).moved > 0
+}
+
+// Returns the exit code.
+fn run(command: Command) -> u8 {
   // Any other way to print would carry on in silence when its output was lost.
   claim never uses Stdout except [io.write_stdout]
 
@@ -133,15 +154,17 @@ fn run(command: Command) {
   claim before lookup(candidates, _, _) { load returned candidates }
 
   match command {
-    :lookup(table, groups, options) => lookup(load(table.path()), groups, options)
-    :bench(table, options) => run_bench(load(table.path()), options)
+    :lookup(table, groups, options) => lookup(load(table.path(), :sole_table), groups, options)
+    :bench(table, options) => run_bench(load(table.path(), :sole_table), options)
+    :diff(old_file, new_file) => if run_diff(old_file.path(), new_file.path()) { return 1 }
   }
+
+  0
 }
 
 fn Failure.message(self) -> LogLine {
   match self {
-    :bad_table(bad) => "line {bad.number} of the table: {bad.problem.message}"
-    :bad_input(bad) => "line {bad.number} of the input: {bad.problem.message}"
+    :bad_line(source, bad) => "line {bad.number} of {source.title}: {bad.problem.message}"
     :bad_operand(text) => "{text}: {notation.Problem.bad_group.message}"
   }
 }
@@ -156,7 +179,7 @@ fn disagreement_message(found: bench.Disagreement) -> LogLine {
 fn main() -> u8 {
   command = cli.read<Command>("rp-lookup") catch e { return cli.report(e) }
   run(command) catch e {
-    return match e {
+    match e {
       bench.Disagreement(found) => io.report(1, "rp-lookup: {disagreement_message(found)}")
       Failure(failure) => io.report(2, "rp-lookup: {failure.message()}")
       io.Error(reason) => io.report(2, "rp-lookup: {reason}")
@@ -165,6 +188,4 @@ fn main() -> u8 {
       stream.LostOutput(lost) => io.report(101, "rp-lookup: output was lost: {lost.cause}")
     }
   }
-
-  0
 }

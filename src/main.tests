@@ -246,3 +246,111 @@ test "bench needs at least one group" with scenarios {
     expect outcome.exit_code == 2 and outcome.stdout == "" and outcome.stderr.contains("--groups")
   })
 }
+
+const campus = """
+  # RANGE           RP
+
+  # Two core routers share the global groups.
+  224.0.0.0/5       10.0.0.1
+  224.0.0.0/5       10.0.0.2
+
+  # Groups that stay inside the organization
+  239.0.0.0/8       10.0.1.1
+
+  # Video is spread over three routers.
+  239.1.0.0/16      10.0.2.1
+  239.1.0.0/16      10.0.2.2
+  239.1.0.0/16      10.0.2.3
+
+  # Market data
+  239.192.0.0/14    10.0.3.1
+  239.192.0.0/14    10.0.3.2
+  239.192.8.0/22    10.0.3.3
+  239.192.8.64/26   10.0.3.4
+
+  # Emergency paging
+  239.255.0.9/32    10.0.4.1
+
+  """
+
+// This has lost a video router, and emergency paging.
+const smaller_campus =
+  campus.replace("239.1.0.0/16      10.0.2.3\n", "").replace("239.255.0.9/32    10.0.4.1\n", "")
+
+fn expect_diff(old_text: Str, new_text: Str, expected: CommandResult) {
+  with_tool(() => {
+    scenarios.write_file("old", old_text)
+    scenarios.write_file("new", new_text)
+    expect run_command("diff old new") == expected
+  })
+}
+
+fn moved(stdout: Str) -> CommandResult { CommandResult { exit_code: 1, stdout } }
+
+test "diff gives a line to the groups that share both answers" with scenarios {
+  expect_diff(campus, smaller_campus, moved("""
+    10.0.2.3 239.1.0.0/16 -> 10.0.2.1 239.1.0.0/16 groups 10811 first 239.1.0.0
+    10.0.2.3 239.1.0.0/16 -> 10.0.2.2 239.1.0.0/16 groups 11053 first 239.1.0.3
+    10.0.4.1 239.255.0.9/32 -> 10.0.1.1 239.0.0.0/8 groups 1 first 239.255.0.9
+    moved 21865 of 268435456, lost 0, gained 0
+
+    """))
+}
+
+test "diff counts the groups that lose or gain an RP, however scattered" with scenarios {
+  old_text = "232.0.0.0/32 10.0.0.7\n235.0.0.0/23 10.0.0.2\n239.255.255.255/32 10.0.0.3\n"
+  new_text = "224.0.0.0/17 10.0.0.1\n224.0.0.0/32 10.0.0.9\n235.0.0.128/25 10.0.0.2\n"
+  expect_diff(old_text, new_text, moved("""
+    none -> 10.0.0.9 224.0.0.0/32 groups 1 first 224.0.0.0
+    none -> 10.0.0.1 224.0.0.0/17 groups 32767 first 224.0.0.1
+    10.0.0.7 232.0.0.0/32 -> none groups 1 first 232.0.0.0
+    10.0.0.2 235.0.0.0/23 -> none groups 384 first 235.0.0.0
+    10.0.0.3 239.255.255.255/32 -> none groups 1 first 239.255.255.255
+    moved 33154 of 268435456, lost 386, gained 32768
+
+    """))
+}
+
+test "diff exits with 0 if every group keeps its RP" with scenarios {
+  old_text = """
+    239.1.0.0/16 10.0.2.1
+    239.1.0.0/16 10.0.2.2
+    239.0.0.0/8 10.0.1.1
+    232.0.0.0/31 10.0.5.1
+    232.0.0.0/32 10.0.5.2
+    232.0.0.1/32 10.0.5.3
+
+    """
+  new_text = """
+    # split, reordered and repeated
+    232.0.0.1/32 10.0.5.3
+    232.0.0.0/32 10.0.5.2
+    232.0.0.0/31 10.0.9.9
+    239.0.0.0/8 10.0.1.1
+    239.7.0.0/16 10.0.1.1
+    239.1.128.0/17 10.0.2.2
+    239.1.128.0/17 10.0.2.1
+    239.1.0.0/17 10.0.2.2
+    239.1.0.0/17 10.0.2.1
+    239.1.0.0/17 10.0.2.2
+
+    """
+  expect_diff(old_text, new_text, CommandResult {
+    stdout: "moved 0 of 268435456, lost 0, gained 0\n",
+  })
+}
+
+test "diff reports the first fault in its tables, and nothing else" with scenarios {
+  stray_bits = "the range's address has bits set after its prefix"
+  missing = "\"gone\": no such file or folder"
+  (operands, message) = each(
+    ("bad rps", "line 2 of the old table: {stray_bits}"),
+    ("rps bad", "line 2 of the new table: {stray_bits}"),
+    ("bad bad", "line 2 of the old table: {stray_bits}"),
+    ("bad gone", "line 2 of the old table: {stray_bits}"),
+    ("gone bad", missing),
+    ("rps gone", missing),
+  )
+
+  with_tool(() => { expect run_command("diff {operands}") == refusal(message) })
+}
