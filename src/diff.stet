@@ -1,4 +1,5 @@
 // What the `diff` command prints.
+import cores
 import parallel
 import ./comparison { Change, Comparison, Move, block_count }
 import ./notation
@@ -35,6 +36,40 @@ pub fn print_report(comparison: Comparison) -> Totals {
   stream.print(tally.text())
   stream.print(totals.line(comparison.group_count()))
   totals
+}
+
+// Prints a line for each group that moves, and then the totals.
+pub fn print_list(comparison: Comparison) -> Totals {
+  // A fold prints while it works, and stays only a few blocks ahead of a slow reader.
+  cores.at_most(stream.max_cores)
+  totals = cores.fold(
+    List.filled_by(block_count, number => number),
+    :in_order,
+    Totals {},
+    number => {
+      moves = comparison.moves_in_block(number)
+      (list_text(moves), Totals.of(moves))
+    },
+    (edit so_far, take part) => {
+      (text, subtotals) = part
+      if not text.is_empty() { stream.print(text) }
+      so_far = so_far.plus(subtotals)
+    },
+  )
+
+  stream.print(totals.line(comparison.group_count()))
+  totals
+}
+
+fn list_text(moves: [Move]) -> Text {
+  // A block has few changes for its groups, so each is only spelled once.
+  var text = "", endings = Map<Change, Text>()
+  for move in moves {
+    text.add(notation.address_text(move.group))
+    text.add(endings.get_or_insert_by(move.change, () => " {change_text(move.change)}\n"))
+  }
+
+  text
 }
 
 fn Tally.of(moves: [Move]) -> Tally {

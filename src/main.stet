@@ -1,6 +1,6 @@
 // rp-lookup lookup TABLE [GROUP...] [--scan]
 // rp-lookup bench TABLE [--groups N] [--seed N]
-// rp-lookup diff OLD NEW
+// rp-lookup diff OLD NEW [--list]
 //
 // Exits with 1 if the trie and the scan disagree or if a group moves, with 2 for a bad command line
 // or input that's malformed or can't be read, and with 101 if output was lost.
@@ -27,7 +27,7 @@ type Command =
   // check that the trie and the scan agree on random groups, and time them
   | bench(table: cli.File, BenchOptions)
   // show which groups get a different RP, and exit with 1 if any do
-  | diff(old: cli.File, new: cli.File)
+  | diff(old: cli.File, new: cli.File, DiffOptions)
 
 data LookupOptions {
   scan: Bool,  // use the linear scan in place of the trie
@@ -36,6 +36,10 @@ data LookupOptions {
 data BenchOptions {
   groups: GroupCount = 2_000_000,  // how many groups to look up
   seed: Int = 1,                   // the same seed and table give the same groups
+}
+
+data DiffOptions {
+  list: Bool,  // print a line for each group that moves
 }
 
 type GroupCount = u32 where it >= 1
@@ -139,10 +143,12 @@ fn run_bench(entries: [Candidate], options: BenchOptions) {
 }
 
 // Returns whether any group moves.
-fn run_diff(old_file: Path, new_file: Path) -> Bool {
+fn run_diff(old_file: Path, new_file: Path, options: DiffOptions) -> Bool {
   old_table = load(old_file, :old_table)
   new_table = load(new_file, :new_table)
-  diff.print_report(Comparison(old_table, new_table, [multicast])).moved > 0
+  comparison = Comparison(old_table, new_table, [multicast])
+  totals = if options.list { diff.print_list(comparison) } else { diff.print_report(comparison) }
+  totals.moved > 0
 }
 
 // Returns the exit code.
@@ -156,7 +162,9 @@ fn run(command: Command) -> u8 {
   match command {
     :lookup(table, groups, options) => lookup(load(table.path(), :sole_table), groups, options)
     :bench(table, options) => run_bench(load(table.path(), :sole_table), options)
-    :diff(old_file, new_file) => if run_diff(old_file.path(), new_file.path()) { return 1 }
+    :diff(old_file, new_file, options) => {
+      if run_diff(old_file.path(), new_file.path(), options) { return 1 }
+    }
   }
 
   0

@@ -277,11 +277,11 @@ const campus = """
 const smaller_campus =
   campus.replace("239.1.0.0/16      10.0.2.3\n", "").replace("239.255.0.9/32    10.0.4.1\n", "")
 
-fn expect_diff(old_text: Str, new_text: Str, expected: CommandResult) {
+fn expect_diff(old_text: Str, new_text: Str, expected: CommandResult, options: Str = "") {
   with_tool(() => {
     scenarios.write_file("old", old_text)
     scenarios.write_file("new", new_text)
-    expect run_command("diff old new") == expected
+    expect run_command("diff old new {options}") == expected
   })
 }
 
@@ -352,5 +352,18 @@ test "diff reports the first fault in its tables, and nothing else" with scenari
     ("rps gone", missing),
   )
 
-  with_tool(() => { expect run_command("diff {operands}") == refusal(message) })
+  with_tool(() => {
+    expect run_command("diff {operands} {each("", "--list")}") == refusal(message)
+  })
+}
+
+test "diff --list gives a line to each group that moves" with scenarios {
+  stdout = """
+    224.0.0.0 none -> 10.0.0.1 224.0.0.0/32
+    239.255.255.254 none -> 10.0.0.2 239.255.255.254/31
+    239.255.255.255 none -> 10.0.0.2 239.255.255.254/31
+    moved 3 of 268435456, lost 0, gained 3
+
+    """
+  expect_diff("", "239.255.255.254/31 10.0.0.2\n224.0.0.0/32 10.0.0.1\n", moved(stdout), "--list")
 }

@@ -11,7 +11,7 @@ import ./notation { BadLine }
 const usual_block_size = 256 << 10
 
 // One core reads and one writes at a time, so more cores than this would only wait for them.
-const max_cores = 8
+pub const max_cores = 8
 
 // `text` starts with `size` bytes of whole lines, and `output` has what they were turned into.
 type Block { text: List<u8> = [], size: Size = 0, output: Output = Output.new() }

@@ -8,8 +8,7 @@ run_diff() {
   shift
   code=0
   "$PROGRAM" diff "$@" 2> err || code=$?
-  [ "$code" = "$wanted" ]
-  [ "$code" -gt 1 ] || [ ! -s err ]
+  [ "$code" = "$wanted" ] && { [ "$code" -gt 1 ] || [ ! -s err ]; }
 }
 
 cat > old <<'END'
@@ -41,6 +40,14 @@ diff expected out
 # A script mustn't take a report that was lost for a verdict, whether or not anything moves.
 { cat old; echo 239.1.0.0/16 10.0.0.5; } > edited
 for other in old edited; do
-  run_diff 101 old "$other" > /dev/full
-  grep -q 'output was lost' err
+  for option in "" --list; do
+    run_diff 101 old "$other" $option > /dev/full
+    grep -q 'output was lost' err
+  done
 done
+
+# A reader that has had enough ends a long list quietly.
+{ run_diff 141 old new --list && touch ended; } | head -n 1 > out
+[ -e ended ]
+[ ! -s err ]
+echo '224.0.0.0 none -> 10.0.0.1 224.0.0.0/5' | diff - out
