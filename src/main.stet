@@ -1,6 +1,6 @@
 // rp-lookup lookup TABLE [GROUP...] [--scan]
 // rp-lookup bench TABLE [--groups N] [--seed N]
-// rp-lookup diff OLD NEW [--list]
+// rp-lookup diff OLD NEW [--only FILE] [--list]
 //
 // Exits with 1 if the trie and the scan disagree or if a group moves, with 2 for a bad command line
 // or input that's malformed or can't be read, and with 101 if output was lost.
@@ -13,8 +13,9 @@ import ./bench
 import ./comparison { Comparison }
 import ./diff
 import ./election { Candidate }
+import ./group_reader
 import ./notation
-import ./ranges { Address, multicast }
+import ./ranges { Address, Range, multicast }
 import ./rp_set { RpSet }
 import ./stream
 import ./table_reader
@@ -39,18 +40,21 @@ data BenchOptions {
 }
 
 data DiffOptions {
-  list: Bool,  // print a line for each group that moves
+  only: cli.File?,  // compare just the groups and ranges in FILE
+  list: Bool,       // print a line for each group that moves
 }
 
 type GroupCount = u32 where it >= 1
 
 Command is cli.Cli
+DiffOptions is cli.Cli { only as "--only FILE" }
 
 // What a message calls each thing that has lines.
 table Source | title: LogLine {
   sole_table | "the table"
   old_table  | "the old table"
   new_table  | "the new table"
+  groups     | "the groups"
   input      | "the input"
 }
 
@@ -65,6 +69,11 @@ fn load(table: Path, source: Source) -> List<Candidate> {
 
   text = io.read(table)
   table_reader.parse_table(text) catch bad { fail Failure.bad_line(source, bad) }
+}
+
+fn load_groups(file: Path) -> List<Range> {
+  text = io.read(file)
+  group_reader.parse_groups(text) catch bad { fail Failure.bad_line(:groups, bad) }
 }
 
 // Prints the answer for each operand, or if there are none, for each line of standard input.
@@ -146,7 +155,13 @@ fn run_bench(entries: [Candidate], options: BenchOptions) {
 fn run_diff(old_file: Path, new_file: Path, options: DiffOptions) -> Bool {
   old_table = load(old_file, :old_table)
   new_table = load(new_file, :new_table)
-  comparison = Comparison(old_table, new_table, [multicast])
+  only: List<Range> = if options.only is some(file) {
+    load_groups(file.path())
+  } else {
+    [multicast]
+  }
+
+  comparison = Comparison(old_table, new_table, only)
   totals = if options.list { diff.print_list(comparison) } else { diff.print_report(comparison) }
   totals.moved > 0
 }

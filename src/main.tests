@@ -277,10 +277,17 @@ const campus = """
 const smaller_campus =
   campus.replace("239.1.0.0/16      10.0.2.3\n", "").replace("239.255.0.9/32    10.0.4.1\n", "")
 
-fn expect_diff(old_text: Str, new_text: Str, expected: CommandResult, options: Str = "") {
+fn expect_diff(
+  old_text: Str,
+  new_text: Str,
+  expected: CommandResult,
+  options: Str = "",
+  live: Str = "",
+) {
   with_tool(() => {
     scenarios.write_file("old", old_text)
     scenarios.write_file("new", new_text)
+    scenarios.write_file("live", live)
     expect run_command("diff old new {options}") == expected
   })
 }
@@ -340,7 +347,7 @@ test "diff exits with 0 if every group keeps its RP" with scenarios {
   })
 }
 
-test "diff reports the first fault in its tables, and nothing else" with scenarios {
+test "diff reports the first fault in its files, and nothing else" with scenarios {
   stray_bits = "the range's address has bits set after its prefix"
   missing = "\"gone\": no such file or folder"
   (operands, message) = each(
@@ -350,9 +357,22 @@ test "diff reports the first fault in its tables, and nothing else" with scenari
     ("bad gone", "line 2 of the old table: {stray_bits}"),
     ("gone bad", missing),
     ("rps gone", missing),
+    ("rps bad --only empty", "line 2 of the new table: {stray_bits}"),
+    ("--only gone rps bad", "line 2 of the new table: {stray_bits}"),
+    ("rps gone --only bad", missing),
+    ("rps rps --only gone", missing),
+    ("rps netmask --only oops", "line 3 of the new table: {not_unicast}"),
+    ("rps empty --only typo", "line 2 of the groups: {not_multicast}"),
+    (
+      "rps rps --only oops",
+      "line 1 of the groups: expected one IPv4 group or range, such as 239.1.2.3 or 239.1.0.0/16",
+    ),
   )
 
   with_tool(() => {
+    scenarios.write_file("netmask", "239.0.0.0/8 10.0.1.2\n\n239.1.0.0/16 255.255.0.0\n")
+    scenarios.write_file("oops", "oops\n")
+    scenarios.write_file("typo", "239.1.2.3\n139.1.0.0/16\n")
     expect run_command("diff {operands} {each("", "--list")}") == refusal(message)
   })
 }
@@ -366,4 +386,42 @@ test "diff --list gives a line to each group that moves" with scenarios {
 
     """
   expect_diff("", "239.255.255.254/31 10.0.0.2\n224.0.0.0/32 10.0.0.1\n", moved(stdout), "--list")
+}
+
+test "diff --only counts just those groups, and each of them once" with scenarios {
+  old_text = "239.1.0.0/16 10.0.2.1\n239.1.0.0/16 10.0.2.2\n239.1.5.0/24 10.0.2.1\n"
+  new_text = "239.0.0.0/8 10.0.2.2\n239.0.0.0/8 10.0.2.3\n"
+  live = "239.1.200.0/24\n239.1.4.0/23\n239.0.255.255\n239.1.5.128/25\n"
+  stdout = """
+    none -> 10.0.2.2 239.0.0.0/8 groups 1 first 239.0.255.255
+    10.0.2.1 239.1.0.0/16 -> 10.0.2.3 239.0.0.0/8 groups 177 first 239.1.4.1
+    10.0.2.2 239.1.0.0/16 -> 10.0.2.3 239.0.0.0/8 groups 81 first 239.1.4.2
+    10.0.2.1 239.1.0.0/16 -> 10.0.2.2 239.0.0.0/8 groups 91 first 239.1.4.5
+    10.0.2.1 239.1.5.0/24 -> 10.0.2.2 239.0.0.0/8 groups 128 first 239.1.5.0
+    10.0.2.1 239.1.5.0/24 -> 10.0.2.3 239.0.0.0/8 groups 128 first 239.1.5.3
+    moved 606 of 769, lost 0, gained 1
+
+    """
+  expect_diff(old_text, new_text, moved(stdout), "--only live", live)
+}
+
+test "diff --only --list gives those groups in numeric order" with scenarios {
+  live = "# groups in use\r\n239.255.0.9\r\n239.1.2.0/29  # cameras\r\n\r\n10.0.0.1\r\n"
+    + "239.1.2.4/30\r\n239.1.2.5\r\n232.1.1.1\r\n239.1.200.10"
+  stdout = """
+    232.1.1.1 none -> 10.0.5.1 232.1.0.0/16
+    239.1.2.0 10.0.2.3 239.1.0.0/16 -> 10.0.2.2 239.1.0.0/16
+    239.1.2.6 10.0.2.3 239.1.0.0/16 -> 10.0.2.1 239.1.0.0/16
+    239.1.2.7 10.0.2.3 239.1.0.0/16 -> 10.0.2.1 239.1.0.0/16
+    239.255.0.9 10.0.4.1 239.255.0.9/32 -> 10.0.1.1 239.0.0.0/8
+    moved 5 of 11, lost 0, gained 1
+
+    """
+  new_text = "{smaller_campus}232.1.0.0/16 10.0.5.1\n"
+  expect_diff(campus, new_text, moved(stdout), "--only live --list", live)
+}
+
+test "diff compares nothing if the file names no multicast group" with scenarios {
+  nothing = CommandResult { stdout: "moved 0 of 0, lost 0, gained 0\n" }
+  expect_diff(campus, "", nothing, each("--only live", "--only live --list"), each("", "10.0.0.1"))
 }

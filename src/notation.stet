@@ -16,6 +16,7 @@ pub table Problem | message: LogLine {
   not_multicast   | "expected a multicast range, wholly inside 224.0.0.0/4"
   not_unicast     | "expected a unicast RP, whose first number is from 1 to 223 and isn't 127"
   bad_group       | "expected a group's IPv4 address, such as 239.1.2.3"
+  bad_selection   | "expected one IPv4 group or range, such as 239.1.2.3 or 239.1.0.0/16"
   lone_cr         | "expected LF or CR LF at the end of each line, but found a lone CR"
 }
 
@@ -166,7 +167,7 @@ fn parse_entry(entry: [u8]) -> Candidate {
   Candidate { range: parse_range(range), rp: parse_address(rp) else fail Problem.bad_rp }
 }
 
-fn parse_range(text: [u8]) -> Range {
+pub fn parse_range(text: [u8]) -> Range {
   (start, some(digits)) = text.cut('/') else fail Problem.bad_range
   first = parse_address(start) else fail Problem.bad_range
   number = digits.parse_digits(10) else fail Problem.bad_length
