@@ -62,3 +62,10 @@ test "the moves are the compared groups that the scan gives different RPs" (
   expect comparison.moves_in_block(window_block) + comparison.moves_in_block(window_block + 1)
     == expected
 }
+
+// The answers would be the same if every block were looked up, but they'd take seconds.
+test "only the blocks of a changed entry are looked up" {
+  wide = notation.parse_table("224.0.0.0/4 10.0.0.1\n224.0.0.0/4 10.0.0.2")
+  edited = wide.reversed() + wide + notation.parse_table("239.1.0.0/16 10.0.0.3")
+  expect Comparison(wide, edited, [multicast]).changed.count() == 1 << 16
+}

@@ -54,3 +54,30 @@ code=0
 [ "$code" = 2 ]
 cmp out answers
 grep -q "line $(($(grep -c . groups) + 1)) of the input" err
+
+# Runs diff on the large table and another, and checks that something moves.
+run_diff() {
+  code=0
+  "$PROGRAM" diff large "$@" || code=$?
+  [ "$code" = 1 ]
+}
+
+# The groups that diff lists are those whose RPs from lookup differ, here among three million lines.
+awk 'NR % 5' large > thinned
+sort -u -t . -k 1,1n -k 2,2n -k 3,3n -k 4,4n groups > distinct
+"$PROGRAM" lookup large < distinct > old_answers
+"$PROGRAM" lookup thinned < distinct | paste old_answers - | awk -F '\t' '{
+  split($1, was, " ")
+  split($2, now, " ")
+  if (was[2] != now[2]) print $1 " ->" substr($2, length(now[1]) + 1)
+}' > expected
+for _ in $(seq 9); do cat groups; done > live
+run_diff thinned --only live --list > out
+sed '$d' out | cmp - expected
+tail -n 1 out | grep -q "^moved $(grep -c . expected) of $(grep -c . distinct), "
+
+# A new RP for each entry, and one for the groups that had none, moves every group.
+{ sed 's/ 10\./ 11./' large; echo 224.0.0.0/4 12.0.0.1; } > renumbered
+run_diff renumbered > out
+tail -n 1 out | grep -q '^moved 268435456 of 268435456, lost 0, '
+awk '$(NF - 3) == "groups" { sum += $(NF - 2) } END { exit sum != 268435456 }' out

@@ -86,10 +86,10 @@ def as_text(rng, lines):
     return "".join(rng.choice(forms).format(line) for line in lines).encode()
 
 
-def write_table(rng, table):
+def write_table(rng, table, name="table"):
     lines = [f"{dotted(span[0])}/{length} {dotted(rp)}" for span, length, rp in table]
     text = as_text(rng, lines)
-    with open("table", "wb") as file:
+    with open(name, "wb") as file:
         file.write(text)
     return text
 
@@ -147,8 +147,79 @@ def check_refusal(seed):
     return word
 
 
+# Returns the lines of the report, and those of the list.
+def diff_lines(old, new, groups, compared):
+    moves = []
+    for group in sorted(groups):
+        was, now = (answer_line(table, group).split(" ", 1)[1] for table in (old, new))
+        if was.split()[0] != now.split()[0]:
+            moves.append((dotted(group), f"{was} -> {now}"))
+
+    shared = {}
+    for group, change in moves:
+        shared.setdefault(change, []).append(group)
+
+    lost = sum(change.endswith("none") for _, change in moves)
+    gained = sum(change.startswith("none") for _, change in moves)
+    last = f"moved {len(moves)} of {compared}, lost {lost}, gained {gained}"
+    report = [f"{change} groups {len(each)} first {each[0]}" for change, each in shared.items()]
+    return report + [last], [f"{group} {change}" for group, change in moves] + [last]
+
+
+def jumbled(rng, lines):
+    lines = lines + rng.sample(lines, rng.randint(0, len(lines)))
+    return rng.sample(lines, len(lines))
+
+
+# The model looks up every group that could move. So without a file of groups, the entries that
+# differ are narrow, and with one, its ranges are. They cluster on both sides of round addresses.
+def check_diff(seed, has_file):
+    rng = random.Random(seed)
+    centers = [MULTICAST[0], MULTICAST[-1]]
+    centers += [any_multicast(rng) >> bits << bits for bits in (14, 19, 24)]
+    rps = [any_rp(rng) for _ in range(7)]
+
+    def nearby(shortest):
+        address = rng.choice(centers) + rng.randint(-300, 300)
+        address = min(max(address, MULTICAST[0]), MULTICAST[-1])
+        return entry(address, rng.randint(rng.choice([shortest, 23]), 32), rng.choice(rps))
+
+    def entries(shortest):
+        found = [nearby(shortest) for _ in range(rng.choice([0, 2, 12]))]
+        return [(*each[:2], rp) for each in found for rp in rng.sample(rps, rng.randint(1, 6))]
+
+    both, only_old, only_new = entries(4), *(entries(4 if has_file else 23) for _ in range(2))
+    old, new = both + only_old, both + only_new
+    if has_file:
+        spans = [nearby(23) for _ in range(rng.choice([1, 20]))]
+        singles = [rng.choice([any_address, any_multicast])(rng) for _ in range(100)]
+        groups = {group for span, _, _ in spans for group in span}
+        groups |= {group for group in singles if group in MULTICAST}
+        lines = [f"{dotted(span[0])}/{bits}" for span, bits, _ in spans] + [*map(dotted, singles)]
+        options = ["--only", "groups"]
+    else:
+        groups = {group for span, _, _ in only_old + only_new for group in span}
+        lines, options = [], []
+
+    report, listed = diff_lines(old, new, groups, len(groups if has_file else MULTICAST))
+    for more, expected in [([], report), (["--list"], listed)] * 2:
+        write_table(rng, jumbled(rng, old), "old")
+        write_table(rng, jumbled(rng, new), "new")
+        with open("groups", "wb") as file:
+            file.write(as_text(rng, jumbled(rng, lines)))
+        command = [os.environ["PROGRAM"], "diff", "old", "new"] + options + more
+        got = subprocess.run(command, capture_output=True, text=True)
+        assert (got.returncode, got.stderr) == (int(len(expected) > 1), ""), f"seed {seed}: {got}"
+        for line, wanted in zip(got.stdout.split("\n"), expected + [""], strict=True):
+            assert line == wanted, f"seed {seed} {command}: got {line!r}, not {wanted!r}"
+
+    return got.returncode
+
+
 assert len({hash_of(TIED_GROUP, rp) for rp in TIED_RPS}) == 1
 for seed in range(24):
     check(seed, count=[0, 5, 40, 300][seed % 4], shortest=[4, 8, 18][seed % 3])
 
 assert {check_refusal(seed) for seed in range(300)} == {None, "multicast", "unicast"}
+for has_file in (False, True):
+    assert {check_diff(seed, has_file) for seed in range(40)} == {0, 1}
