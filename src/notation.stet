@@ -194,8 +194,15 @@ fn range_text(range: Range) -> Text { "{address_text(range.first)}/{range.length
 
 // Returns the RP and the range that it was chosen for, or "none".
 pub fn answer_text(answer: Candidate?) -> Text {
+  claim result == spelled(answer)
+
   winner = answer else return "none"
   "{address_text(winner.rp)} {range_text(winner.range)}"
+}
+
+pub spec fn spelled(answer: Candidate?) -> [u8] {
+  Candidate { range, rp } = answer else return "none"
+  ip_dotted(rp) + " " + ip_dotted(range.first) + "/" + signed_decimal(range.length)
 }
 
 // Returns what `lookup` prints for a group, without the LF.
