@@ -10,10 +10,11 @@ import ./answers
 import ./batch { Batch, Finder }
 import ./batch_scan { Columns }
 import ./bench
-import ./comparison { Comparison }
+import ./comparison { Comparison, Move, moves_are_exact }
 import ./diff
 import ./election { Candidate }
 import ./group_reader
+import ./group_set { is_in_ranges }
 import ./notation
 import ./ranges { Address, Range, multicast }
 import ./rp_set { RpSet }
@@ -72,6 +73,12 @@ fn load(table: Path, source: Source) -> List<Candidate> {
 }
 
 fn load_groups(file: Path) -> List<Range> {
+  claim if succeeds {
+    any io.read(from, _) returned text { from == file and group_reader.is_group_file(text, result) }
+  }
+
+  claim if succeeds { group_reader.are_multicast(result) }
+
   text = io.read(file)
   group_reader.parse_groups(text) catch bad { fail Failure.bad_line(:groups, bad) }
 }
@@ -153,6 +160,14 @@ fn run_bench(entries: [Candidate], options: BenchOptions) {
 
 // Returns whether any group moves.
 fn run_diff(old_file: Path, new_file: Path, options: DiffOptions) -> Bool {
+  // What's compared is the files, just as they were read, or without one, all of 224.0.0.0/4.
+  claim before show_moves(old_table, new_table, only, list) {
+    load(table: old_file) returned old_table
+      and load(table: new_file) returned new_table
+      and list == options.list
+      and if options.only is none { only == [multicast] } else { load_groups returned only }
+  }
+
   old_table = load(old_file, :old_table)
   new_table = load(new_file, :new_table)
   only: List<Range> = if options.only is some(file) {
@@ -161,8 +176,38 @@ fn run_diff(old_file: Path, new_file: Path, options: DiffOptions) -> Bool {
     [multicast]
   }
 
+  show_moves(old_table, new_table, only, options.list)
+}
+
+// Returns whether any group moves.
+fn show_moves(
+  old_table: [Candidate],
+  new_table: [Candidate],
+  take only: List<Range>,
+  list: Bool,
+) -> Bool {
+  proved require group_reader.are_multicast(only)
+  claim before diff.print_report(shown) { shown.is_of(old_table, new_table, old only) }
+  claim before diff.print_list(shown) { shown.is_of(old_table, new_table, old only) }
+
+  // A change is never waved through if it would move a group that's in use.
+  claim if succeeds and not list {
+    result == any group: Address {
+      is_in_ranges(group, old only)
+        and election.scan(old_table, group)?.rp != election.scan(new_table, group)?.rp
+    }
+  }
+
   comparison = Comparison(old_table, new_table, only)
-  totals = if options.list { diff.print_list(comparison) } else { diff.print_report(comparison) }
+  proof moves_are_exact(comparison, 0xe000_0000, 0xf000_0000)
+  prove every group: Address {
+    if comparison.change_at(group) is some(change) {
+      comparison.moves().has(Move { group, change })
+    }
+  }
+
+  prove if comparison.moves().first() is some(move) { comparison.change_at(move.group) is not none }
+  totals = if list { diff.print_list(comparison) } else { diff.print_report(comparison) }
   totals.moved > 0
 }
 

@@ -82,7 +82,7 @@ pub spec fn are_allowed(candidates: [Candidate]) -> Bool {
 }
 
 // All of it is from 224.0.0.0 to 239.255.255.255.
-spec fn is_allowed_range(range: Range) -> Bool {
+pub spec fn is_allowed_range(range: Range) -> Bool {
   0xe000_0000 <= range.first and range.first + (1 << (32 - range.length)) - 1 <= 0xefff_ffff
 }
 
@@ -97,16 +97,20 @@ pub spec fn is_entry(line: [u8], candidate: Candidate) -> Bool {
 
 pub spec fn uncommented(line: [u8]) -> [u8] { line.cut('#').0.trim() }
 
-// An entry is two words: FIRST/LENGTH, where no bit of FIRST is set after the prefix, and the RP.
+// An entry is two words: a range and the RP.
 pub spec fn entry_in(content: [u8]) -> Candidate? {
   words = content.word_list()
   if words.size != 2 { return none }
-  (start, some(digits)) = words[0].cut('/') else return none
+  Candidate { range: try range_in(words[0]), rp: try address_in(words[1]) }
+}
+
+// A range is FIRST/LENGTH, where no bit of FIRST is set after the prefix.
+pub spec fn range_in(word: [u8]) -> Range? {
+  (start, some(digits)) = word.cut('/') else return none
   first = try address_in(start)
   length = try digits.parse_digits(10)
-  rp = try address_in(words[1])
   if not 0 <= length <= 32 or first % (1 << (32 - length)) != 0 { return none }
-  Candidate { range: Range { first, length: PrefixLength(length) }, rp }
+  Range { first, length: PrefixLength(length) }
 }
 
 // An address has just one spelling: its four bytes in decimal, with dots and no leading zeros.
@@ -168,6 +172,8 @@ fn parse_entry(entry: [u8]) -> Candidate {
 }
 
 pub fn parse_range(text: [u8]) -> Range {
+  claim if succeeds { result == range_in(text) } else { range_in(text) is none }
+
   (start, some(digits)) = text.cut('/') else fail Problem.bad_range
   first = parse_address(start) else fail Problem.bad_range
   number = digits.parse_digits(10) else fail Problem.bad_length
