@@ -118,11 +118,6 @@ pub fn Comparison.new(
   }
 
   compared = GroupSet.new(only)
-  proof count_same(
-    range_list(0, 1 << 32),
-    group => compared.has(group),
-    group => is_in_ranges(group, old only),
-  )
   Comparison { old_rps, new_rps, changed, compared }
 }
 
@@ -146,7 +141,6 @@ pub fn Comparison.moves_in_block(self, number: Int) -> List<Move> {
   claim result == @moves_between(block_start(number), block_start(number + 1))
 
   block = Range { first: Address(multicast.first + number * block_size), length: block_length }
-  prove block.first == block_start(number) and block.end() == block_start(number + 1)
   if not @changed.meets(block) {
     proof unchanged_groups_stay(self, block.first, block.end())
     return []
@@ -174,7 +168,6 @@ fn Comparison.moves_among(self, groups: [Address]) -> List<Move> {
     for at, group in part {
       invariant moves == groups[..start + at].flat_map(each => @moves_of(each))
 
-      prove groups[..start + at + 1] == groups[..start + at] + [group]
       change = Change { old_answer: by_old.answer(at), new_answer: by_new.answer(at) }
       if change.old_answer?.rp != change.new_answer?.rp { moves.push(Move { group, change }) }
     }
@@ -226,11 +219,6 @@ pub proof fn order_and_repeats_are_ignored(
 
   prove every group: Int { is_in_ranges(group, only.0) == is_in_ranges(group, only.1) }
 
-  count_same(
-    range_list(0, 1 << 32),
-    group => is_in_ranges(group, only.0),
-    group => is_in_ranges(group, only.1),
-  )
   prove every group: Address { a.change_at(group) == b.change_at(group) } by {
     same_entries_agree(old_tables.0, old_tables.1, group)
     same_entries_agree(new_tables.0, new_tables.1, group)

@@ -131,10 +131,7 @@ fn Tally.of(moves: [Move]) -> Tally {
   for at, move in moves {
     invariant tally.is_of(moves[..at])
 
-    spec before = tally
     tally.add(move.change, Share { count: 1, first: move.group })
-    proof move_is_tallied(before, tally, moves[..at], move)
-    prove moves[..at + 1] == moves[..at] + [move]
   }
 
   tally

@@ -26,7 +26,6 @@ pub fn GroupSet.new(take ranges: List<Range>) -> GroupSet {
   ranges.sort_by_int(range => Int(range.first))
   var spans = List<Span>()
   for at, range in ranges {
-    invariant are_in_order(spans)
     invariant every group: Int {
       is_in_spans(group, spans) == is_in_ranges(group, ranges[..at])
     }
@@ -74,7 +73,6 @@ pub fn GroupSet.groups_in(self, block: Range) -> List<Address> {
     for group in from..to {
       invariant groups == @members(block.first, group)
 
-      prove @has(group)
       groups.push(Address(group))
     }
 

@@ -43,45 +43,6 @@ proof fn block_comes_next(comparison: Comparison, number: Int) {
   moves_are_exact(comparison, block_start(number), block_start(number + 1))
 }
 
-proof fn shares_are_joined(
-  sum: Share?,
-  a: Share?,
-  b: Share?,
-  change: Change,
-  earlier: [Move],
-  later: [Move],
-) {
-  require is_share_of(a, change, earlier), is_share_of(b, change, later)
-  require is_sum(sum, a, b), are_before(earlier, later)
-  claim is_share_of(sum, change, earlier + later)
-
-  count_join(earlier, later, move => move.change == change)
-  count_range(earlier, move => move.change == change)
-  count_range(later, move => move.change == change)
-}
-
-proof fn move_is_tallied(before: Tally, tally: Tally, earlier: [Move], move: Move) {
-  require before.is_of(earlier), tally.is_in_order(), are_before(earlier, [move])
-
-  spec share = Share { count: 1, first: move.group }
-
-  require is_sum(tally.shares.get(move.change), before.shares.get(move.change), share)
-  require every other: Change {
-    other == move.change or tally.shares.get(other) == before.shares.get(other)
-  }
-
-  claim tally.is_of(earlier + [move])
-
-  prove every change: Change {
-    is_share_of(tally.shares.get(change), change, earlier + [move])
-  } by {
-    added: Share? = if change == move.change { share } else { none }
-    shares_are_joined(tally.shares.get(change), before.shares.get(change), added, change, earlier, [
-      move,
-    ])
-  }
-}
-
 proof fn tallies_are_joined(a: Tally, b: Tally, sum: Tally, earlier: [Move], later: [Move]) {
   require a.is_of(earlier), b.is_of(later), sum.is_in_order(), are_before(earlier, later)
   require every change: Change {
@@ -89,15 +50,4 @@ proof fn tallies_are_joined(a: Tally, b: Tally, sum: Tally, earlier: [Move], lat
   }
 
   claim sum.is_of(earlier + later)
-
-  prove every change: Change { is_share_of(sum.shares.get(change), change, earlier + later) } by {
-    shares_are_joined(
-      sum.shares.get(change),
-      a.shares.get(change),
-      b.shares.get(change),
-      change,
-      earlier,
-      later,
-    )
-  }
 }

@@ -25,19 +25,11 @@ proof fn sizes_add_up(spans: [Span], end: Int) {
   claim spans.sum(span => span.end - span.first)
     == range_list(0, end).count(group => is_in_spans(group, spans))
 
-  if spans.size == 0 {
-    count_range(range_list(0, end), group => is_in_spans(group, spans))
-    return
-  }
+  if spans.size == 0 { return }
 
   last = spans[spans.size - 1]
   rest = spans[..spans.size - 1]
   sizes_add_up(rest, last.first)
-  count_same(
-    range_list(0, last.first),
-    group => is_in_spans(group, rest),
-    group => is_in_spans(group, spans),
-  )
   last_span_is_counted(spans, end)
 }
 
@@ -54,8 +46,5 @@ proof fn last_span_is_counted(spans: [Span], end: Int) {
       + min(end, last.end)
       - last.first
 
-  if end > last.first {
-    last_span_is_counted(spans, end - 1)
-    prove is_in_spans(end - 1, spans) == (end <= last.end)
-  }
+  if end > last.first { last_span_is_counted(spans, end - 1) }
 }
