@@ -12,6 +12,7 @@ pub fn parse_groups(text: [u8]) -> List<Range> {
     lines.find_where(line => not is_good_line(line)) == bad.number - 1
   }
 
+  claim never panics
   claim terminates
 
   without_mark = text.strip_prefix(notation.byte_order_mark) else text
