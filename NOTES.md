@@ -44,5 +44,6 @@
   FILE, in that order. A bad line in a table refuses it even if `--only` leaves that range out.
 - In the file of groups, a line with a prefix length is a range, even a /32. So 10.0.0.1 is skipped,
   but 10.0.0.1/32 is refused. So is a line with two words, such as a table's.
+- If `--only` is given twice, only the last file is read.
 - `diff` stops as soon as its output can't be written, and exits with 101, or with 141 if its reader
   has closed the pipe. That holds even if nothing moves.
