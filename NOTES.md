@@ -1,9 +1,23 @@
 # Notes
 
+## Open question
+Should a marked entry also beat an unmarked one whose range is more specific? The ticket for
+`preferred` says that a marked entry "serves every group in its range ahead of unmarked entries".
+But SPEC.md and rule 2 say that no containing range is more specific than the chosen one, and the
+ticket doesn't lift that. So the rule is kept, and a mark counts only among entries with the same
+range. Here 239.1.8.1 goes to 10.0.2.9, and the rest of the /16, outside the /24, to 10.0.2.1:
+
+    239.1.0.0/16 10.0.2.1 preferred
+    239.1.8.0/24 10.0.2.9
+
+If the mark should win there, SPEC.md and rule 2 have to change first.
+
 ## Rules that must always hold
 1. The trie and the scan always pick the same rendezvous point.
-2. The chosen range contains the group, and no range that contains it is more specific.
-3. Among equally specific candidates, the highest hash wins, and then the highest address.
+2. The chosen range contains the group, and no range that contains it is more specific, marked or not.
+3. Among equally specific candidates, one that's marked `preferred` wins, then the highest hash, and
+   then the highest address. So a standby, which is an unmarked entry with the same range as a
+   marked one, is never chosen.
 4. A group gets no answer exactly when no range contains it. There's never a default.
 5. Reordering the table's entries never changes an answer.
 6. A trie lookup never touches the heap.
@@ -17,6 +31,7 @@
     None is missed or estimated.
 12. Reordering or repeating the lines of either table, or of the file of groups, never changes what
     `diff` prints.
+13. A table with no marks gives the same answers as it did before there were marks, as fast.
 
 ## Other rules
 - The hash is the same on every machine and in every release, since routers that ran different
@@ -33,12 +48,18 @@
   editor may show the rest as another line.
 - A prefix length may have leading zeros, so /08 is /8.
 - A table that may have been cut short is accepted: its last line needs no LF, and it may be empty.
-- An entry that's repeated counts once.
+- An entry that's repeated counts once. It's marked if any of its lines is.
+- A line with a third word other than `preferred`, or with a fourth, is malformed. That's reported
+  ahead of any fault in its range or its RP.
+- `preferred` belongs only in tables. A line of groups that has it is refused, and no answer or
+  report shows it.
 - `lookup` skips blank lines, comments and a leading byte-order mark on standard input, as in a table.
 - `lookup` stops at the first bad group, after it has printed the answers before it.
 - `lookup` stops as soon as an answer can't be written, and reports that ahead of a later bad group.
   If its reader has closed the pipe, it exits with 141.
 - `lookup` answers each line of standard input as it arrives, without waiting for more.
+- `bench` leaves standbys and repeats out of its candidates. The rest keep the order of their first
+  lines, marked or not.
 - `bench` uses its groups again if there are too few for 16 rounds of timing, but counts each once.
 - `diff` reads all its files before it prints anything, and reports the first fault of OLD, NEW and
   FILE, in that order. A bad line in a table refuses it even if `--only` leaves that range out.
