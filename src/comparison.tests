@@ -1,11 +1,11 @@
-import ./notation
+import ./helpers { candidates_in }
 
 fn all_moves(comparison: Comparison) -> List<Move> {
   List.filled_by(block_count, number => comparison.moves_in_block(number)).flatten()
 }
 
 fn moves_between_texts(old_text: Str, new_text: Str) -> List<Move> {
-  all_moves(Comparison(notation.parse_table(old_text), notation.parse_table(new_text), [multicast]))
+  all_moves(Comparison(candidates_in(old_text), candidates_in(new_text), [multicast]))
 }
 
 test "the blocks reach both ends of 224.0.0.0/4" {
@@ -65,7 +65,7 @@ test "the moves are the compared groups that the scan gives different RPs" (
 
 // The answers would be the same if every block were looked up, but they'd take seconds.
 test "only the blocks of a changed entry are looked up" {
-  wide = notation.parse_table("224.0.0.0/4 10.0.0.1\n224.0.0.0/4 10.0.0.2")
-  edited = wide.reversed() + wide + notation.parse_table("239.1.0.0/16 10.0.0.3")
+  wide = candidates_in("224.0.0.0/4 10.0.0.1\n224.0.0.0/4 10.0.0.2")
+  edited = wide.reversed() + wide + candidates_in("239.1.0.0/16 10.0.0.3")
   expect Comparison(wide, edited, [multicast]).changed.count() == 1 << 16
 }

@@ -1,12 +1,13 @@
 import system { FakeStdout }
+import ./helpers { candidates_in }
 import ./ranges { multicast }
 
 with Stdout, Console = FakeStdout.new()
 
 // A group moves in each of four blocks.
 fn scattered() -> Comparison {
-  old_table = notation.parse_table("239.255.255.255/32 10.0.0.1\n224.0.64.0/32 10.0.0.1")
-  new_table = notation.parse_table("224.0.128.0/32 10.0.0.2\n224.0.0.0/32 10.0.0.2")
+  old_table = candidates_in("239.255.255.255/32 10.0.0.1\n224.0.64.0/32 10.0.0.1")
+  new_table = candidates_in("224.0.128.0/32 10.0.0.2\n224.0.0.0/32 10.0.0.2")
   Comparison(old_table, new_table, [multicast])
 }
 

@@ -1,11 +1,14 @@
 import ./batch { Batch, no_range }
 import ./election { Candidate }
+import ./notation
 import ./ranges { Address, Range }
 
 pub fn set_answer(edit batch: Batch, at: Size, answer: Candidate?) {
   batch.lengths[at] = answer?.range.length else no_range
   batch.rps[at] = answer?.rp else 0
 }
+
+pub fn candidates_in(text: Str) -> List<Candidate> { notation.parse_table(text).into_candidates() }
 
 // Changes only what a table mayn't have, so every allowed entry can come out.
 pub fn made_allowed(entry: Candidate) -> Candidate {

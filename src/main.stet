@@ -22,7 +22,8 @@ import ./stream
 import ./table_reader
 
 // Finds the rendezvous point (RP) that serves a multicast group. Each line of TABLE is a range and
-// a candidate RP, as in `239.1.0.0/16 10.0.0.1`.
+// a candidate RP, as in `239.1.0.0/16 10.0.0.1`. Add `preferred` after the RP to have the
+// unmarked entries of that range stand by.
 type Command =
   // print the RP of each group, or of each line of standard input
   | lookup(table: cli.File, groups: List<Text>, LookupOptions)
@@ -61,15 +62,21 @@ table Source | title: LogLine {
 
 type Failure = bad_line(Source, notation.BadLine) | bad_operand(Text)
 
+// Returns the table's candidates, which leave out its standbys.
 fn load(table: Path, source: Source) -> List<Candidate> {
   claim if succeeds {
-    any io.read(from, _) returned text { from == table and notation.is_table(text, result) }
+    any io.read(from, _) returned text {
+      any table_reader.parse_table(_) returned parsed {
+        from == table and notation.is_table(text, parsed) and result == parsed.into_candidates()
+      }
+    }
   }
 
   claim if succeeds { notation.are_allowed(result) }
 
   text = io.read(table)
-  table_reader.parse_table(text) catch bad { fail Failure.bad_line(source, bad) }
+  parsed = table_reader.parse_table(text) catch bad { fail Failure.bad_line(source, bad) }
+  parsed.into_candidates()
 }
 
 fn load_groups(file: Path) -> List<Range> {

@@ -425,3 +425,172 @@ test "diff compares nothing if the file names no multicast group" with scenarios
   nothing = CommandResult { stdout: "moved 0 of 0, lost 0, gained 0\n" }
   expect_diff(campus, "", nothing, each("--only live", "--only live --list"), each("", "10.0.0.1"))
 }
+
+const shared_video = """
+  239.0.0.0/8 10.0.1.1
+  239.1.0.0/16 10.0.2.1
+  239.1.0.0/16 10.0.2.2
+  239.1.0.0/16 10.0.2.3
+
+  """
+
+const preferred_video = shared_video.replace("10.0.2.1", "10.0.2.1 preferred")
+
+// Looks up the group that starts each line of `stdout`, in every way that the command can.
+fn expect_answers(text: Str, stdout: Str) {
+  groups = stdout.lines().map(line => line.cut(' ').0)
+  lookup = each("lookup t", "lookup t --scan")
+  with_tool(() => {
+    scenarios.write_file("t", text)
+    expect run_command("{lookup} {groups.join(" ")}") == CommandResult { stdout }
+    expect run_command(lookup, input: groups.join("\n")) == CommandResult { stdout }
+  })
+}
+
+test "a marked entry serves its range, whatever the hash says" with scenarios {
+  expect_answers(preferred_video, """
+    239.1.0.0 10.0.2.1 239.1.0.0/16
+    239.1.0.1 10.0.2.1 239.1.0.0/16
+    239.1.0.2 10.0.2.1 239.1.0.0/16
+    239.1.2.0 10.0.2.1 239.1.0.0/16
+    239.1.255.255 10.0.2.1 239.1.0.0/16
+    239.2.0.0 10.0.1.1 239.0.0.0/8
+    232.1.1.1 none
+
+    """)
+}
+
+test "the hash shares a range among its marked entries" with scenarios {
+  text = """
+    239.0.0.0/8 10.0.1.1
+    239.1.0.0/16 10.0.2.1
+    239.1.0.0/16 10.0.2.2 preferred
+    239.1.0.0/16 10.0.2.3 preferred
+
+    """
+  expect_answers(text, """
+    239.1.2.0 10.0.2.3 239.1.0.0/16
+    239.1.2.1 10.0.2.3 239.1.0.0/16
+    239.1.2.2 10.0.2.2 239.1.0.0/16
+    239.1.2.3 10.0.2.2 239.1.0.0/16
+    239.1.2.4 10.0.2.2 239.1.0.0/16
+    239.1.2.5 10.0.2.2 239.1.0.0/16
+    239.1.2.6 10.0.2.3 239.1.0.0/16
+    239.1.2.7 10.0.2.3 239.1.0.0/16
+
+    """)
+}
+
+test "an entry is marked if any of its lines has the word outside a comment" with scenarios {
+  lines = [
+    "239.192.0.0/14 10.0.3.1 # preferred",
+    "239.192.0.0/14 10.0.3.2",
+    "239.1.0.0/16 10.0.2.2",
+    "239.1.0.0/16 10.0.2.2\tpreferred# new router",
+    "239.1.0.0/16 10.0.2.1",
+    "239.1.0.0/16 10.0.2.2",
+    "239.1.8.0/24 10.0.2.9  preferred",
+  ]
+
+  expect_answers(lines.join("\r\n"), """
+    239.192.0.0 10.0.3.2 239.192.0.0/14
+    239.192.0.1 10.0.3.1 239.192.0.0/14
+    239.192.0.2 10.0.3.2 239.192.0.0/14
+    239.192.0.3 10.0.3.2 239.192.0.0/14
+    239.1.0.0 10.0.2.2 239.1.0.0/16
+    239.1.0.1 10.0.2.2 239.1.0.0/16
+    239.1.2.3 10.0.2.2 239.1.0.0/16
+    239.1.8.1 10.0.2.9 239.1.8.0/24
+
+    """)
+}
+
+// See the open question in NOTES.md.
+test "a more specific range still wins over a marked entry" with scenarios {
+  expect_answers(
+    "{preferred_video}239.1.8.0/24 10.0.2.9",
+    """
+      239.1.7.255 10.0.2.1 239.1.0.0/16
+      239.1.8.1 10.0.2.9 239.1.8.0/24
+      239.1.9.0 10.0.2.1 239.1.0.0/16
+
+      """,
+  )
+}
+
+test "a misspelled mark, or a marked entry that's impossible, refuses the table" with scenarios {
+  (line, message) = each(
+    ("239.1.0.0/16 10.0.2.2 Preferred", "expected a range and an RP, as in 239.1.0.0/16 10.0.0.1"),
+    ("239.2.0.0/16 127.0.0.1 preferred", not_unicast),
+  )
+
+  with_tool(() => {
+    scenarios.write_file("t", "239.1.0.0/16 10.0.2.1 preferred\n{line}\n")
+    expect run_command("lookup t 239.1.2.3") == refusal("line 2 of the table: {message}")
+  })
+}
+
+test "a line of groups can't have the mark" with scenarios {
+  line = each("239.1.2.3 preferred\n", "239.1.0.0/16 preferred\n")
+  with_tool(() => {
+    scenarios.write_file("live", line)
+    expect run_command("lookup rps", input: line)
+      == refusal("line 1 of the input: {notation.Problem.bad_group.message}")
+    expect run_command("diff rps rps --only live")
+      == refusal("line 1 of the groups: {notation.Problem.bad_selection.message}")
+  })
+}
+
+test "bench leaves out standbys, and counts an entry that's written both ways once" with scenarios {
+  with_tool(() => {
+    scenarios.write_file("marked", "{shared_video}232.0.0.0/8 10.0.5.1\n{preferred_video}")
+    scenarios.write_file(
+      "bare",
+      "239.0.0.0/8 10.0.1.1\n239.1.0.0/16 10.0.2.1\n232.0.0.0/8 10.0.5.1",
+    )
+    [marked, bare] = ["marked", "bare"].map(name => {
+      outcome = run_command("bench {name} --groups 1000")
+      CommandResult { ..outcome, stdout: outcome.stdout.cut_text("\n\n").0 }
+    }) else panic("there are two tables")
+
+    expect marked.exit_code == 0
+      and marked.stdout.starts_with("candidates:  3\n")
+      and marked == bare
+  })
+}
+
+test "diff shows the groups that move when a mark is added or removed" with scenarios {
+  expect_diff(shared_video, preferred_video, moved("""
+    10.0.2.3 239.1.0.0/16 -> 10.0.2.1 239.1.0.0/16 groups 21864 first 239.1.0.0
+    10.0.2.2 239.1.0.0/16 -> 10.0.2.1 239.1.0.0/16 groups 21875 first 239.1.0.5
+    moved 43739 of 268435456, lost 0, gained 0
+
+    """))
+  expect_diff(preferred_video, shared_video, moved("""
+    10.0.2.1 239.1.0.0/16 -> 10.0.2.3 239.1.0.0/16 groups 21864 first 239.1.0.0
+    10.0.2.1 239.1.0.0/16 -> 10.0.2.2 239.1.0.0/16 groups 21875 first 239.1.0.5
+    moved 43739 of 268435456, lost 0, gained 0
+
+    """))
+}
+
+test "the standbys take over when the marked line is taken out" with scenarios {
+  new_text = preferred_video.replace("239.1.0.0/16 10.0.2.1 preferred\n", "")
+  stdout = """
+    239.1.2.0 10.0.2.1 239.1.0.0/16 -> 10.0.2.3 239.1.0.0/16
+    239.1.2.1 10.0.2.1 239.1.0.0/16 -> 10.0.2.3 239.1.0.0/16
+    239.1.2.2 10.0.2.1 239.1.0.0/16 -> 10.0.2.2 239.1.0.0/16
+    239.1.2.3 10.0.2.1 239.1.0.0/16 -> 10.0.2.2 239.1.0.0/16
+    moved 4 of 4, lost 0, gained 0
+
+    """
+  expect_diff(preferred_video, new_text, moved(stdout), "--only live --list", "239.1.2.0/30\n")
+}
+
+test "a mark that changes no group's RP moves nothing" with scenarios {
+  old_text = "239.255.0.9/32 10.0.4.1\n239.1.0.0/16 10.0.2.1\n239.1.0.0/16 10.0.2.2\n"
+  new_text = old_text.replace("\n", " preferred\n") + "239.1.0.0/16 10.0.2.3\n"
+  expect_diff(old_text, new_text, CommandResult {
+    stdout: "moved 0 of 268435456, lost 0, gained 0\n",
+  })
+}

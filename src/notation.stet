@@ -4,8 +4,11 @@ must not panic
 import addr
 import ./election { Candidate }
 import ./ranges { Address, PrefixLength, Range }
+import ./rp_table { Table }
 
 pub const byte_order_mark = "\u{feff}"
+
+const preferred_word = "preferred"
 
 pub table Problem | message: LogLine {
   bad_entry       | "expected a range and an RP, as in 239.1.0.0/16 10.0.0.1"
@@ -23,7 +26,7 @@ pub table Problem | message: LogLine {
 pub data BadLine { number: Int, problem: Problem }
 
 // One bad line refuses the whole table. A router that skipped it would disagree with the others.
-pub fn parse_table(text: [u8]) -> List<Candidate> {
+pub fn parse_table(text: [u8]) -> Table {
   spec lines = lines_of(text)
   claim if succeeds { is_table(text, result) }
   claim if fails bad {
@@ -34,24 +37,23 @@ pub fn parse_table(text: [u8]) -> List<Candidate> {
   claim terminates
 
   without_mark = text.strip_prefix(byte_order_mark) else text
-  var candidates = List<Candidate>()
+  var table = Table.new()
   for index, line in without_mark.split('\n').list() {
-    invariant has_entries(lines[..index], candidates)
+    invariant has_entries(lines[..index], table)
 
-    add_line(edit candidates, line, index + 1)
+    add_line(edit table, line, index + 1)
   }
 
-  candidates
+  table
 }
 
-// Every line is good, and these are their entries, in order.
-pub spec fn is_table(text: [u8], candidates: [Candidate]) -> Bool {
-  has_entries(lines_of(text), candidates)
-}
+// Every line is good, and the table has just their entries and marks, in order.
+pub spec fn is_table(text: [u8], table: Table) -> Bool { has_entries(lines_of(text), table) }
 
-pub spec fn has_entries(lines: [[u8]], candidates: [Candidate]) -> Bool {
+pub spec fn has_entries(lines: [[u8]], table: Table) -> Bool {
   (every line in lines { is_good_line(line) })
-    and candidates == lines.flat_map(line => entries_on(line))
+    and table.entries == lines.flat_map(line => entries_on(line))
+    and table.preferred == lines.flat_map(line => preferred_on(line))
 }
 
 pub spec fn lines_of(text: [u8]) -> [[u8]] {
@@ -70,6 +72,10 @@ pub spec fn is_one_line(line: [u8]) -> Bool { not line.trim().has('\r') }
 pub spec fn entries_on(line: [u8]) -> [Candidate] {
   candidate = entry_in(uncommented(line)) else return []
   if is_allowed(candidate) { [candidate] } else { [] }
+}
+
+pub spec fn preferred_on(line: [u8]) -> [Candidate] {
+  if is_marked(uncommented(line)) { entries_on(line) } else { [] }
 }
 
 // A router could use this entry.
@@ -91,17 +97,23 @@ spec fn is_allowed_rp(rp: Address) -> Bool {
   0x0100_0000 <= rp <= 0x7eff_ffff or 0x8000_0000 <= rp <= 0xdfff_ffff
 }
 
+// The line has this entry, with no mark.
 pub spec fn is_entry(line: [u8], candidate: Candidate) -> Bool {
-  is_one_line(line) and entries_on(line) == [candidate]
+  is_one_line(line) and entries_on(line) == [candidate] and not is_marked(uncommented(line))
 }
 
 pub spec fn uncommented(line: [u8]) -> [u8] { line.cut('#').0.trim() }
 
-// An entry is two words: a range and the RP.
+// An entry is a range, the RP, and perhaps the mark.
 pub spec fn entry_in(content: [u8]) -> Candidate? {
   words = content.word_list()
-  if words.size != 2 { return none }
+  if words.size != 2 and not is_marked(content) { return none }
   Candidate { range: try range_in(words[0]), rp: try address_in(words[1]) }
+}
+
+pub spec fn is_marked(content: [u8]) -> Bool {
+  words = content.word_list()
+  words.size == 3 and words[2] == "preferred"
 }
 
 // A range is FIRST/LENGTH, where no bit of FIRST is set after the prefix.
@@ -127,15 +139,16 @@ pub spec fn address_in(text: [u8]) -> Address? {
 }
 
 // Adds the line's entry, if it has one.
-pub fn add_line(edit candidates: List<Candidate>, line: [u8], number: Int) {
+pub fn add_line(edit table: Table, line: [u8], number: Int) {
   claim succeeds == is_good_line(line)
-  claim if succeeds { candidates == old candidates + entries_on(line) }
+  claim if succeeds { table.entries == old table.entries + entries_on(line) }
+  claim if succeeds { table.preferred == old table.preferred + preferred_on(line) }
   claim if fails bad { bad.number == number }
 
   entry = (content_of(line) catch problem { fail BadLine { number, problem } }) else return
-  candidate = parse_entry(entry) catch problem { fail BadLine { number, problem } }
+  (candidate, is_preferred) = parse_entry(entry) catch problem { fail BadLine { number, problem } }
   if why_impossible(candidate) is some(problem) { fail BadLine { number, problem } }
-  candidates.push(candidate)
+  table.add(candidate, is_preferred)
 }
 
 // Returns why no router could use the entry, or none if one could.
@@ -164,11 +177,17 @@ pub fn parse_group(text: [u8]) -> Address {
   parse_address(text) else fail Problem.bad_group
 }
 
-fn parse_entry(entry: [u8]) -> Candidate {
-  claim if succeeds { result == entry_in(entry) } else { entry_in(entry) is none }
+// Returns the entry, and whether it's marked as preferred.
+fn parse_entry(entry: [u8]) -> (Candidate, Bool) {
+  claim if succeeds { result.0 == entry_in(entry) } else { entry_in(entry) is none }
+  claim if succeeds { result.1 == is_marked(entry) }
 
-  [range, rp] = entry.words().list() else fail Problem.bad_entry
-  Candidate { range: parse_range(range), rp: parse_address(rp) else fail Problem.bad_rp }
+  words = entry.words().list()
+  is_preferred = words.size == 3 and words[2] == preferred_word
+  if words.size != 2 and not is_preferred { fail Problem.bad_entry }
+  range = parse_range(words[0])
+  rp = parse_address(words[1]) else fail Problem.bad_rp
+  (Candidate { range, rp }, is_preferred)
 }
 
 pub fn parse_range(text: [u8]) -> Range {

@@ -1,7 +1,8 @@
 import ./helpers { made_allowed }
 
 test "a table can have comments, blank lines, tabs and CR LF" {
-  expect parse_table("# RPs\r\n\r\n 239.1.0.0/16\t10.0.0.1  # site A\r\n224.0.0.0/4 10.0.0.2") == [
+  table = parse_table("# RPs\r\n\r\n 239.1.0.0/16\t10.0.0.1  # site A\r\n224.0.0.0/4 10.0.0.2")
+  expect table.entries == [
     Candidate { range: Range { first: 0xef01_0000, length: 16 }, rp: 0x0a00_0001 },
     Candidate { range: Range { first: 0xe000_0000, length: 4 }, rp: 0x0a00_0002 },
   ]
@@ -19,13 +20,26 @@ test "a table can start with a byte-order mark" {
 }
 
 test "a table can be empty" {
-  expect parse_table(each("", "\n", "# nothing yet")).is_empty()
+  expect parse_table(each("", "\n", "# nothing yet")) == Table.new()
 }
 
-test "a table reads back as it was written" (drawn: List<Candidate>) {
-  candidates = drawn.map(made_allowed)
-  lines = candidates.map(entry => "{range_text(entry.range)} {address_text(entry.rp)}\n")
-  expect parse_table(lines.join("")) == candidates
+test "a table reads back as it was written" (drawn: List<(Candidate, Bool)>) {
+  var table = Table.new(), text = ""
+  for (candidate, is_preferred) in drawn {
+    entry = made_allowed(candidate)
+    mark = if is_preferred { " preferred" } else { "" }
+    table.add(entry, is_preferred)
+    text.add("{range_text(entry.range)} {address_text(entry.rp)}{mark}\n")
+  }
+
+  expect parse_table(text) == table
+}
+
+test "a mark is set off by space, and comes before any comment" {
+  entry = "239.0.0.0/8 10.0.0.1"
+  marked = parse_table("{entry}{each(" ", "\t", "  ")}preferred{each("", " \r\n", "# new")}")
+  expect marked.preferred == parse_table(entry).entries and marked.entries == marked.preferred
+  expect parse_table("{entry} # preferred").preferred.is_empty()
 }
 
 fn problem_with(entry: Str) -> Problem? {
@@ -49,6 +63,24 @@ test "each kind of bad entry is refused" {
   expect problem_with("239.0.0.0/8 10.0.0.256") == :bad_rp
   expect problem_with("239.0.0.0/8 10.0.0.010") == :bad_rp
   expect problem_with("239.0.0.0/8 ::ffff:10.0.0.1") == :bad_rp
+}
+
+test "any other third word, or any fourth, is malformed" {
+  rest =
+    each("Preferred", "PREFERRED", "prefer", "preferred,", "preferred preferred", "7 preferred")
+  expect problem_with("239.0.0.0/8 10.0.0.1 {rest}") == :bad_entry
+}
+
+test "a marked line's range and RP are checked like any other's" {
+  expect problem_with("preferred") == :bad_entry
+  expect problem_with("preferred 239.0.0.0/8 10.0.0.1") == :bad_entry
+  expect problem_with("239.0.0.0/8 preferred 10.0.0.1") == :bad_entry
+  expect problem_with("239.0.0.0/8 preferred") == :bad_rp
+  expect problem_with("239.0.0.0/8 10.0.0.1preferred") == :bad_rp
+  expect problem_with("239.0.0.0/8 10.0.0.1\rpreferred") == :lone_cr
+  expect problem_with("239.1.0.0/8 10.0.0.1 preferred") == :stray_bits
+  expect problem_with("139.0.0.0/8 10.0.0.1 preferred") == :not_multicast
+  expect problem_with("239.0.0.0/8 127.0.0.1 preferred") == :not_unicast
 }
 
 test "a range has to be wholly inside 224.0.0.0/4" {

@@ -9,27 +9,28 @@ import ./election { Candidate }
 import ./lines { Lines, Rows, is_line, copy_is_faithful, line_is_next_part, starts_with_address }
 import ./notation
 import ./ranges { Address, PrefixLength, Range }
+import ./rp_table { Table }
 
-pub fn parse_table(text: [u8]) -> List<Candidate> {
+pub fn parse_table(text: [u8]) -> Table {
   claim same as notation.parse_table
   claim succeeds == every line in notation.lines_of(text) { notation.is_good_line(line) }
   claim if succeeds {
-    notation.is_table(text, result) and notation.are_allowed(result)
+    notation.is_table(text, result) and notation.are_allowed(result.entries)
   }
 
   claim never panics
   claim terminates
 
   body = text.strip_prefix(notation.byte_order_mark) else text
-  var candidates = List<Candidate>(), lines = Lines.new(), lines_before = 0
+  var table = Table.new(), lines = Lines.new(), lines_before = 0
   var shortcut = Shortcut {}
   spec all = notation.lines_of(text)
   prove all == body.parts('\n')
   while lines.advance(body) {
     invariant 0 <= lines_before <= lines.end() <= body.size and lines_before < all.size
     invariant body[lines.end()..].parts('\n') == all[lines_before..]
-    invariant candidates == notation.parse_table.after(lines_before).candidates
-    invariant notation.has_entries(all[..lines_before], candidates)
+    invariant table == notation.parse_table.after(lines_before).table
+    invariant notation.has_entries(all[..lines_before], table)
 
     shortcut.read(body, lines)
     for line in 0..lines.count {
@@ -37,15 +38,15 @@ pub fn parse_table(text: [u8]) -> List<Candidate> {
 
       invariant number <= lines.start(line) <= body.size and number < all.size
       invariant body[lines.start(line)..].parts('\n') == all[number..]
-      invariant candidates == notation.parse_table.after(number).candidates
-      invariant notation.has_entries(all[..number], candidates)
+      invariant table == notation.parse_table.after(number).table
+      invariant notation.has_entries(all[..number], table)
 
       proof line_is_next_part(body, lines.start(line), lines.start(line + 1), all, number)
       if shortcut.entry(line) is some(candidate) {
         prove notation.is_entry(all[number], candidate)
-        candidates.push(candidate)
+        table.add(candidate)
       } else {
-        notation.add_line(edit candidates, lines.get(body, line), lines_before + line + 1)
+        notation.add_line(edit table, lines.get(body, line), lines_before + line + 1)
       }
     }
 
@@ -54,8 +55,8 @@ pub fn parse_table(text: [u8]) -> List<Candidate> {
 
   proof parts_one(body[lines.start(0)..], '\n')
   prove all.size == lines_before + 1 and all[lines_before] == body[lines.start(0)..]
-  notation.add_line(edit candidates, body[lines.start(0)..], lines_before + 1)
-  candidates
+  notation.add_line(edit table, body[lines.start(0)..], lines_before + 1)
+  table
 }
 
 // What the vector parser made of each part of a batch of lines.

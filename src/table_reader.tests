@@ -2,7 +2,7 @@ import sim
 import ./helpers { made_allowed }
 import ./notation { BadLine }
 
-type Outcome = accepted(List<Candidate>) | refused(BadLine)
+type Outcome = accepted(Table) | refused(BadLine)
 
 fn expect_plain_table(text: Str) {
   expect (Outcome.accepted(parse_table(text)) catch bad { :refused(bad) })
@@ -22,6 +22,7 @@ fn any_line(entry: Candidate) -> Text {
     0 => sim.one_of(["", "# a note", "225.0.0.0/8 1.1.1.1 # a note", "225.0.0.0/008 1.1.1.1"])
     1 => "{first}/{length}{sim.one_of(["  ", "\t"])}{rp}"
     2 => " {first}/{length} {rp}\r"
+    3 => "{first}/{length} {rp} preferred"
     else => "{first}/{length} {rp}"
   }
 }
@@ -40,7 +41,8 @@ test "the two agree on any entry, wherever it stands among allowed ones" (entry:
 }
 
 test "the two agree whichever byte is changed" {
-  line = each("224.0.0.0/4 1.2.3.4\n", "239.1.2.128/25 10.0.0.1\n")
+  line =
+    each("224.0.0.0/4 1.2.3.4\n", "239.1.2.128/25 10.0.0.1\n", "224.0.0.0/4 1.2.3.4 preferred\n")
   for at in 0..line.size {
     for byte in "\n\t #./0139:x".bytes {
       expect_plain_table("{line[..at]}{Char(byte)}{line[at + 1..]}1.1.1.1\n")
