@@ -40,6 +40,14 @@ head -n 3000 answers > expected
 "$PROGRAM" lookup large $(cat some) | cmp - expected
 "$PROGRAM" lookup large --scan < some | cmp - expected
 
+# If every entry is marked, it makes no difference that each has a standby on the line before.
+awk '{ print $1, "11.0.0.1"; print $0, "preferred" }' large > marked
+"$PROGRAM" lookup marked < groups | cmp - answers
+"$PROGRAM" lookup marked --scan < some | cmp - expected
+[ "$("$PROGRAM" bench marked --groups 500 | head -n 4)" = "$(head -n 4 out)" ]
+"$PROGRAM" diff large marked > out
+grep -q '^moved 0 of 268435456, ' out
+
 # The cores keep 20 million answers in order.
 repeat() {
   for _ in $(seq $((20000000 / $(grep -c . groups) + 1))); do cat "$1"; done

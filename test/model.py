@@ -26,17 +26,21 @@ def dotted(address):
     return str(ipaddress.IPv4Address(address))
 
 
-def entry(address, length, rp):
+def entry(address, length, rp, is_preferred=False):
     size = 2 ** (32 - length)
     first = address - address % size
-    return range(first, first + size), length, rp
+    return range(first, first + size), length, rp, is_preferred
 
 
 def answer_line(table, group):
-    ranks = [(length, hash_of(group, rp), rp, span[0]) for span, length, rp in table if group in span]
+    ranks = [
+        (length, is_preferred, hash_of(group, rp), rp, span[0])
+        for span, length, rp, is_preferred in table
+        if group in span
+    ]
     if not ranks:
         return f"{dotted(group)} none"
-    length, _, rp, first = max(ranks)
+    length, _, _, rp, first = max(ranks)
     return f"{dotted(group)} {dotted(rp)} {dotted(first)}/{length}"
 
 
@@ -72,10 +76,21 @@ def any_table(rng, count, shortest):
     return table
 
 
+# Marks about this share of the entries. Some of those stay in the table without the mark too.
+def with_marks(rng, table, share):
+    marked = []
+    for each in table:
+        if rng.random() < share:
+            marked += [(*each[:3], True)] + [each] * rng.randrange(2)
+        else:
+            marked.append(each)
+    return marked
+
+
 def groups_for(rng, table):
     groups = {0, LAST, TIED_GROUP} | {any_address(rng) for _ in range(200)}
     groups |= {any_multicast(rng) for _ in range(200)}
-    for span, _, _ in table:
+    for span, *_ in table:
         groups |= {span[0] - 1, span[0], rng.choice(span), span[-1], span[-1] + 1}
     return rng.sample(sorted(groups), len(groups))
 
@@ -87,16 +102,19 @@ def as_text(rng, lines):
 
 
 def write_table(rng, table, name="table"):
-    lines = [f"{dotted(span[0])}/{length} {dotted(rp)}" for span, length, rp in table]
+    lines = [
+        f"{dotted(span[0])}/{length} {dotted(rp)}" + " preferred" * is_preferred
+        for span, length, rp, is_preferred in table
+    ]
     text = as_text(rng, lines)
     with open(name, "wb") as file:
         file.write(text)
     return text
 
 
-def check(seed, count, shortest):
+def check(seed, count, shortest, share):
     rng = random.Random(seed)
-    table = any_table(rng, count, shortest)
+    table = with_marks(rng, any_table(rng, count, shortest), share)
     groups = groups_for(rng, table)
     expected = [answer_line(table, group) for group in groups]
     for options in ([], ["--scan"]):
@@ -106,6 +124,12 @@ def check(seed, count, shortest):
         output = subprocess.check_output(command, input=as_text(rng, map(dotted, groups)))
         for got, wanted in zip(output.decode().split("\n"), expected + [""], strict=True):
             assert got == wanted, f"seed {seed} {options}: got {got!r}, not {wanted!r}"
+
+    marked = {each[:3] for each in table if each[3]}
+    marked_spans = {span for span, _, _ in marked}
+    count = len(marked | {each[:3] for each in table if each[0] not in marked_spans})
+    output = subprocess.check_output([os.environ["PROGRAM"], "bench", "table", "--groups", "1000"])
+    assert output.decode().startswith(f"candidates:  {count:,}\n"), f"seed {seed}: {output}"
 
 
 # Returns the number of the first line that no router could use, and the word for what's wrong.
@@ -122,7 +146,7 @@ def first_impossible(text):
 
 
 # Puts two entries that may be impossible in a good table, and returns what was wrong, if anything.
-def check_refusal(seed):
+def check_refusal(seed, share):
     rng = random.Random(seed)
     table = any_table(rng, rng.choice([0, 5, 100]), 4)
     ends = [end for span in [MULTICAST] + UNICAST for end in (span[0], span[-1])]
@@ -132,7 +156,7 @@ def check_refusal(seed):
         rp = rng.choice([any_rp(rng), rng.choice(odd)])
         table.insert(rng.randint(0, len(table)), entry(address, rng.randint(0, 32), rp))
 
-    bad = first_impossible(write_table(rng, table))
+    bad = first_impossible(write_table(rng, with_marks(rng, table, share)))
     options = rng.choice([["lookup"], ["lookup", "--scan"], ["bench", "--groups", "1"]])
     command = [os.environ["PROGRAM"]] + options + ["table"]
     got = subprocess.run(command, input="239.1.2.3\n", capture_output=True, text=True)
@@ -173,7 +197,7 @@ def jumbled(rng, lines):
 
 # The model looks up every group that could move. So without a file of groups, the entries that
 # differ are narrow, and with one, its ranges are. They cluster on both sides of round addresses.
-def check_diff(seed, has_file):
+def check_diff(seed, has_file, share):
     rng = random.Random(seed)
     centers = [MULTICAST[0], MULTICAST[-1]]
     centers += [any_multicast(rng) >> bits << bits for bits in (14, 19, 24)]
@@ -186,19 +210,21 @@ def check_diff(seed, has_file):
 
     def entries(shortest):
         found = [nearby(shortest) for _ in range(rng.choice([0, 2, 12]))]
-        return [(*each[:2], rp) for each in found for rp in rng.sample(rps, rng.randint(1, 6))]
+        return [(*each[:2], rp, False) for each in found for rp in rng.sample(rps, rng.randint(1, 6))]
 
-    both, only_old, only_new = entries(4), *(entries(4 if has_file else 23) for _ in range(2))
-    old, new = both + only_old, both + only_new
+    # The `remarked` entries are in both tables, but each table has its own marks on them.
+    both = with_marks(rng, entries(4), share)
+    only_old, only_new, remarked = (entries(4 if has_file else 23) for _ in range(3))
+    old, new = (both + with_marks(rng, own + remarked, share) for own in (only_old, only_new))
     if has_file:
         spans = [nearby(23) for _ in range(rng.choice([1, 20]))]
         singles = [rng.choice([any_address, any_multicast])(rng) for _ in range(100)]
-        groups = {group for span, _, _ in spans for group in span}
+        groups = {group for span, *_ in spans for group in span}
         groups |= {group for group in singles if group in MULTICAST}
-        lines = [f"{dotted(span[0])}/{bits}" for span, bits, _ in spans] + [*map(dotted, singles)]
+        lines = [f"{dotted(span[0])}/{bits}" for span, bits, *_ in spans] + [*map(dotted, singles)]
         options = ["--only", "groups"]
     else:
-        groups = {group for span, _, _ in only_old + only_new for group in span}
+        groups = {group for span, *_ in only_old + only_new + remarked for group in span}
         lines, options = [], []
 
     report, listed = diff_lines(old, new, groups, len(groups if has_file else MULTICAST))
@@ -217,9 +243,10 @@ def check_diff(seed, has_file):
 
 
 assert len({hash_of(TIED_GROUP, rp) for rp in TIED_RPS}) == 1
-for seed in range(24):
-    check(seed, count=[0, 5, 40, 300][seed % 4], shortest=[4, 8, 18][seed % 3])
+for share in (0, 0.3):
+    for seed in range(24):
+        check(seed, count=[0, 5, 40, 300][seed % 4], shortest=[4, 8, 18][seed % 3], share=share)
 
-assert {check_refusal(seed) for seed in range(300)} == {None, "multicast", "unicast"}
-for has_file in (False, True):
-    assert {check_diff(seed, has_file) for seed in range(40)} == {0, 1}
+    assert {check_refusal(seed, share) for seed in range(300)} == {None, "multicast", "unicast"}
+    for has_file in (False, True):
+        assert {check_diff(seed, has_file, share) for seed in range(40)} == {0, 1}
