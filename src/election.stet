@@ -34,7 +34,7 @@ fn Candidate.rank(self, group: Address) -> (Int, u32, Address) {
   (@range.length, hash(group, @rp), @rp)
 }
 
-// The whole rule, as SPEC.md gives it.
+// The whole rule, as SPEC.md gives it. rp_table.stet adds the marks.
 pub spec fn is_elected(answer: Candidate?, candidates: [Candidate], group: Address) -> Bool {
   winner = answer else return every other in candidates { not other.range.covers(group) }
   candidates.has(winner) and winner.range.covers(group) and every other in candidates {
