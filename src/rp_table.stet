@@ -114,6 +114,7 @@ pub proof fn only_its_groups_move(before: Table, after: Table, lost: Candidate, 
 
   claim after.answer(group) == before.answer(group)
 
+  // Both answers follow the rule for the smaller table, and only one can.
   answers_follow_the_rule(before, group)
   answers_follow_the_rule(after, group)
   prove after.elects(before.answer(group), group)
