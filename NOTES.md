@@ -14,7 +14,8 @@ If the mark should win there, SPEC.md and rule 2 have to change first.
 
 ## Rules that must always hold
 1. The trie and the scan always pick the same rendezvous point.
-2. The chosen range contains the group, and no range that contains it is more specific, marked or not.
+2. The chosen range contains the group, and no range that contains it is more specific,
+   marked or not.
 3. Among equally specific candidates, one that's marked `preferred` wins, then the highest hash, and
    then the highest address. So a standby, which is an unmarked entry with the same range as a
    marked one, is never chosen.

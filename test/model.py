@@ -210,7 +210,9 @@ def check_diff(seed, has_file, share):
 
     def entries(shortest):
         found = [nearby(shortest) for _ in range(rng.choice([0, 2, 12]))]
-        return [(*each[:2], rp, False) for each in found for rp in rng.sample(rps, rng.randint(1, 6))]
+        return [
+            (*each[:2], rp, False) for each in found for rp in rng.sample(rps, rng.randint(1, 6))
+        ]
 
     # The `remarked` entries are in both tables, but each table has its own marks on them.
     both = with_marks(rng, entries(4), share)
