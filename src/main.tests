@@ -426,6 +426,37 @@ test "diff compares nothing if the file names no multicast group" with scenarios
   expect_diff(campus, "", nothing, each("--only live", "--only live --list"), each("", "10.0.0.1"))
 }
 
+const with_paging = "239.0.0.0/8 10.0.1.1\n239.255.0.9/32 10.0.4.1\n"
+const without_paging = "239.0.0.0/8 10.0.1.1\n"
+
+test "a second --only is refused, before any file is read" with scenarios {
+  arguments = each(
+    "old new --only a --only b",
+    "--only=a bad new --list --only a",
+    "gone --only=gone new --only=b",
+  )
+
+  with_tool(() => {
+    scenarios.write_file("old", with_paging)
+    scenarios.write_file("new", without_paging)
+    scenarios.write_file("a", "239.255.0.9\n")
+    scenarios.write_file("b", "239.1.2.3\n")
+    expect run_command("diff {arguments}") == refusal("--only was given twice (see --help)")
+  })
+}
+
+test "any other option may be repeated, and its last value counts" with scenarios {
+  with_tool(() => {
+    expect run_command("lookup rps 225.0.0.1 --scan --scan")
+      == CommandResult { stdout: "225.0.0.1 none\n" }
+    expect run_command("diff empty empty --list --list")
+      == CommandResult { stdout: "moved 0 of 268435456, lost 0, gained 0\n" }
+    expect run_command("bench rps --groups 5 --seed 2 --groups 300 --seed 3").stdout
+        .cut_text("\n\n").0
+      == run_command("bench rps --groups 300 --seed 3").stdout.cut_text("\n\n").0
+  })
+}
+
 const shared_video = """
   239.0.0.0/8 10.0.1.1
   239.1.0.0/16 10.0.2.1
