@@ -445,6 +445,44 @@ test "a second --only is refused, before any file is read" with scenarios {
   })
 }
 
+// Of each file's groups, this many are compared and this many move.
+table GroupFile | text: Str               | compared: Int | moved: Int {
+  paging        | "239.255.0.9\n"         | 1             | 1
+  video         | "239.1.2.0/30\n"        | 4             | 0
+  unserved      | "10.0.0.1\n232.1.1.1\n" | 1             | 0
+}
+
+type DiffOption = only(GroupFile) | only_joined(GroupFile) | list
+
+test "a verdict covers all the files of groups that diff was given" (drawn: List<(DiffOption, u8)>)
+    with scenarios {
+  var words: List<Text> = ["old", "new"], given = List<GroupFile>()
+  for (option, place) in drawn.first_items(4) {
+    if option is :only(file) | :only_joined(file) { given.push(file) }
+    words.insert(place % (words.size + 1), match option {
+      :only(file) => "--only {file.name}"
+      :only_joined(file) => "--only={file.name}"
+      :list => "--list"
+    })
+  }
+
+  files = Set.of(given).keys()
+  compared = if given.is_empty() { 1 << 28 } else { files.sum(file => file.compared) }
+  moves = if given.is_empty() { 1 } else { files.sum(file => file.moved) }
+  with_tool(() => {
+    scenarios.write_file("old", with_paging)
+    scenarios.write_file("new", without_paging)
+    for file in GroupFile.all { scenarios.write_file(file.name, file.text) }
+    outcome = run_command("diff {words.join(" ")}")
+    if outcome.exit_code == 2 {
+      expect outcome.stdout == "" and given.size > 1
+    } else {
+      expect outcome.exit_code == moves
+      expect outcome.stdout.ends_with("moved {moves} of {compared}, lost 0, gained 0\n")
+    }
+  })
+}
+
 test "any other option may be repeated, and its last value counts" with scenarios {
   with_tool(() => {
     expect run_command("lookup rps 225.0.0.1 --scan --scan")
