@@ -251,8 +251,19 @@ fn disagreement_message(found: bench.Disagreement) -> LogLine {
   "for {group}, the trie answers {by_trie} but the scan answers {by_scan}"
 }
 
+// A repeated option usually keeps its last value, but `diff` mustn't drop a file of groups. So its
+// command line is read again, more strictly. A flag such as `--list` may be repeated even then.
+fn read_command() -> Command {
+  command = cli.read<Command>("rp-lookup")
+  if command is :diff(_, _, _) {
+    cli.read<Command>("rp-lookup", reject_repeats: true)
+  } else {
+    command
+  }
+}
+
 fn main() -> u8 {
-  command = cli.read<Command>("rp-lookup") catch e { return cli.report(e) }
+  command = read_command() catch e { return cli.report(e) }
   run(command) catch e {
     match e {
       bench.Disagreement(found) => io.report(1, "rp-lookup: {disagreement_message(found)}")
