@@ -358,6 +358,7 @@ test "diff reports the first fault in its files, and nothing else" with scenario
     ("gone bad", missing),
     ("rps gone", missing),
     ("rps bad --only empty", "line 2 of the new table: {stray_bits}"),
+    ("bad rps --only empty", "line 2 of the old table: {stray_bits}"),
     ("--only gone rps bad", "line 2 of the new table: {stray_bits}"),
     ("rps gone --only bad", missing),
     ("rps rps --only gone", missing),
@@ -419,11 +420,6 @@ test "diff --only --list gives those groups in numeric order" with scenarios {
     """
   new_text = "{smaller_campus}232.1.0.0/16 10.0.5.1\n"
   expect_diff(campus, new_text, moved(stdout), "--only live --list", live)
-}
-
-test "diff compares nothing if the file names no multicast group" with scenarios {
-  nothing = CommandResult { stdout: "moved 0 of 0, lost 0, gained 0\n" }
-  expect_diff(campus, "", nothing, each("--only live", "--only live --list"), each("", "10.0.0.1"))
 }
 
 const with_paging = "239.0.0.0/8 10.0.1.1\n239.255.0.9/32 10.0.4.1\n"
@@ -493,6 +489,34 @@ test "any other option may be repeated, and its last value counts" with scenario
         .cut_text("\n\n").0
       == run_command("bench rps --groups 300 --seed 3").stdout.cut_text("\n\n").0
   })
+}
+
+test "diff refuses a file that has no multicast group" with scenarios {
+  live = each(
+    "",
+    "\u{feff}",
+    "# groups in use\n",
+    "10.0.0.1",
+    "# groups in use\n\n139.255.0.9  # paging\n240.0.0.0\n",
+  )
+
+  expect_diff(
+    with_paging,
+    each(without_paging, with_paging, ""),
+    refusal("the file of groups has no multicast group, so there's nothing to compare"),
+    each("--only live", "--only live --list"),
+    live,
+  )
+}
+
+test "one multicast group is enough, even if neither table serves it" with scenarios {
+  expect_diff(
+    each(with_paging, ""),
+    "",
+    CommandResult { stdout: "moved 0 of 1, lost 0, gained 0\n" },
+    each("--only live", "--only live --list"),
+    "10.0.0.1\n232.1.1.1\n240.0.0.0\n",
+  )
 }
 
 const shared_video = """
