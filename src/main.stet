@@ -194,8 +194,13 @@ fn show_moves(
   list: Bool,
 ) -> Bool {
   proved require group_reader.are_multicast(only)
+  proved require not only.is_empty()
   claim before diff.print_report(shown) { shown.is_of(old_table, new_table, old only) }
   claim before diff.print_list(shown) { shown.is_of(old_table, new_table, old only) }
+
+  // There's no verdict unless a group has been compared.
+  claim before diff.print_report(shown) { shown.compared_count() >= 1 }
+  claim before diff.print_list(shown) { shown.compared_count() >= 1 }
 
   // A change is never waved through if it would move a group that's in use.
   claim if succeeds and not list {
@@ -205,6 +210,7 @@ fn show_moves(
     }
   }
 
+  proof group_set.ranges_have_a_group(only)
   comparison = Comparison(old_table, new_table, only)
   proof moves_are_exact(comparison, 0xe000_0000, 0xf000_0000)
   prove every group: Address {

@@ -48,3 +48,10 @@ proof fn last_span_is_counted(spans: [Span], end: Int) {
 
   if end > last.first { last_span_is_counted(spans, end - 1) }
 }
+
+pub proof fn ranges_have_a_group(ranges: [Range]) {
+  require not ranges.is_empty()
+  claim range_list(0, 1 << 32).count(group => is_in_ranges(group, ranges)) >= 1
+
+  prove is_in_ranges(range_list(0, 1 << 32)[ranges[0].first], ranges)
+}
