@@ -33,7 +33,8 @@ If the mark should win there, SPEC.md and rule 2 have to change first.
 12. Reordering or repeating the lines of either table, or of the file of groups, never changes what
     `diff` prints.
 13. A table with no marks gives the same answers as it did before there were marks, as fast.
-14. `diff` gives its verdict, 0 or 1, only if it has left out no file of groups that it was given.
+14. `diff` gives its verdict, 0 or 1, only if it has compared at least one group, and left out no
+    file of groups that it was given.
 
 ## Other rules
 - The hash is the same on every machine and in every release, since routers that ran different
@@ -67,6 +68,8 @@ If the mark should win there, SPEC.md and rule 2 have to change first.
   FILE, in that order. A bad line in a table refuses it even if `--only` leaves that range out.
 - In the file of groups, a line with a prefix length is a range, even a /32. So 10.0.0.1 is skipped,
   but 10.0.0.1/32 is refused. So is a line with two words, such as a table's.
+- A file of groups with no multicast group is refused, but a fault in either table or a bad line in
+  the file is reported first. One multicast group is enough, even if neither table serves it.
 - A second `--only` is a bad command line, even if it names the same file, and no file is read. Any
   other option may be repeated, and its last value counts.
 - `diff` stops as soon as its output can't be written, and exits with 101, or with 141 if its reader

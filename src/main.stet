@@ -3,7 +3,7 @@
 // rp-lookup diff OLD NEW [--only FILE] [--list]
 //
 // Exits with 1 if the trie and the scan disagree or if a group moves, with 2 for a bad command line
-// or input that's malformed or can't be read, and with 101 if output was lost.
+// or input that's refused or can't be read, and with 101 if output was lost.
 import cli
 import io
 import ./answers
@@ -60,7 +60,7 @@ table Source | title: LogLine {
   input      | "the input"
 }
 
-type Failure = bad_line(Source, notation.BadLine) | bad_operand(Text)
+type Failure = bad_line(Source, notation.BadLine) | bad_operand(Text) | no_groups
 
 // Returns the table's candidates, which leave out its standbys.
 fn load(table: Path, source: Source) -> List<Candidate> {
@@ -84,10 +84,12 @@ fn load_groups(file: Path) -> List<Range> {
     any io.read(from, _) returned text { from == file and group_reader.is_group_file(text, result) }
   }
 
-  claim if succeeds { group_reader.are_multicast(result) }
+  claim if succeeds { group_reader.are_multicast(result) and not result.is_empty() }
 
   text = io.read(file)
-  group_reader.parse_groups(text) catch bad { fail Failure.bad_line(:groups, bad) }
+  found = group_reader.parse_groups(text) catch bad { fail Failure.bad_line(:groups, bad) }
+  if found.is_empty() { fail Failure.no_groups }
+  found
 }
 
 // Prints the answer for each operand, or if there are none, for each line of standard input.
@@ -247,6 +249,7 @@ fn Failure.message(self) -> LogLine {
   match self {
     :bad_line(source, bad) => "line {bad.number} of {source.title}: {bad.problem.message}"
     :bad_operand(text) => "{text}: {notation.Problem.bad_group.message}"
+    :no_groups => "the file of groups has no multicast group, so there's nothing to compare"
   }
 }
 
