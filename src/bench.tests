@@ -45,6 +45,32 @@ test "a run counts each group that has an RP once, however many rounds it takes"
   expect results.scan_times.size >= min_rounds and results.trie_times.size >= min_rounds
 }
 
+// Every pass that's timed takes as long, so a figure depends only on how many groups share it.
+shared type SteadyClock { now: u32 = 0 }
+
+SteadyClock is FineClock {
+  fn nanos(edit self) -> Int {
+    @now += 10_000
+    @now
+  }
+}
+
+// Returns the times of the scan and the trie.
+fn timed(count: Size) -> [timing.Case; 2] {
+  cores.at_most(1)  // Otherwise another round could move the clock during a pass.
+  results = with FineClock = SteadyClock {} { run(RpSet.new([narrow]), [narrow], count, 1) }
+  [
+    timing.Case { name: "scan", samples_ns: results.scan_times },
+    timing.Case { name: "trie", samples_ns: results.trie_times },
+  ]
+}
+
+test "a few groups past a whole round change neither the times nor their spread" {
+  for case in timed(each(4096, 4097, 4100, 8193)) {
+    expect case.median() == 10_000.0 / 4096.0 and case.relative_spread() == 0.0
+  }
+}
+
 test "a run stops at the first group that the trie answers differently" {
   first = drawn_plainly([narrow], 100, 1).first_where(group => narrow.range.contains(group))
   by_trie: Candidate? = each(Candidate { ..narrow, rp: 2 }, none)

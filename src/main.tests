@@ -213,6 +213,14 @@ test "bench reports agreement, and a time for each way" with scenarios {
   })
 }
 
+test "a table, a seed and a count keep their groups" with scenarios {
+  (count, served) = each((4096, "3,510"), (4097, "3,511"), (4100, "3,514"), (8193, "6,994"))
+  with_tool(() => {
+    scenarios.write_file("campus", campus)
+    expect run_command("bench campus --groups {count}").stdout.contains("with an RP:  {served}\n")
+  })
+}
+
 test "bench counts a repeated entry once" with scenarios {
   with_tool(() => {
     scenarios.write_file("twice", "{table_text}\n{table_text}")
