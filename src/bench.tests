@@ -71,6 +71,36 @@ test "a few groups past a whole round change neither the times nor their spread"
   }
 }
 
+// Counts are drawn in parts, so that many are close to a whole number of rounds or batches.
+data CountParts { rounds: u8, batches: u8, groups: i8 }
+
+fn CountParts.total(self) -> Size {
+  max(1, @rounds % (min_rounds + 2) * round_size + @batches % 32 * capacity + @groups)
+}
+
+test "every round's figure is shared by as many groups, whatever the count" (parts: CountParts) {
+  count = parts.total()
+  for case in timed(count) {
+    expect case.samples_ns.size >= min_rounds
+    expect case.samples_ns.all(time => time == 10_000.0 / F64(min(count, 4096)))
+  }
+}
+
+test "a run counts each group once, and compares it, whatever the count" (
+  parts: CountParts,
+  from_end: u32,
+  seed: Int,
+) {
+  groups = drawn_plainly([narrow], parts.total(), seed)
+  expect run(RpSet.new([narrow]), [narrow], groups.size, seed).served
+    == groups.count(group => narrow.range.contains(group))
+
+  // This trie is wrong about just one group.
+  group = groups[groups.size - 1 - from_end % groups.size]
+  wrong = RpSet.new([narrow, Candidate { range: Range.around(group, 32), rp: 2 }])
+  expect run(wrong, [narrow], groups.size, seed) fails Disagreement { group, .. }
+}
+
 test "a run stops at the first group that the trie answers differently" {
   first = drawn_plainly([narrow], 100, 1).first_where(group => narrow.range.contains(group))
   by_trie: Candidate? = each(Candidate { ..narrow, rp: 2 }, none)
