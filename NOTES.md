@@ -35,6 +35,7 @@ If the mark should win there, SPEC.md and rule 2 have to change first.
 13. A table with no marks gives the same answers as it did before there were marks, as fast.
 14. `diff` gives its verdict, 0 or 1, only if it has compared at least one group, and left out no
     file of groups that it was given.
+15. `bench` compares the trie with the scan on every one of its groups.
 
 ## Other rules
 - The hash is the same on every machine and in every release, since routers that ran different
@@ -63,7 +64,9 @@ If the mark should win there, SPEC.md and rule 2 have to change first.
 - `lookup` answers each line of standard input as it arrives, without waiting for more.
 - `bench` leaves standbys and repeats out of its candidates. The rest keep the order of their first
   lines, marked or not.
-- `bench` uses its groups again if there are too few for 16 rounds of timing, but counts each once.
+- `bench` times at least 16 rounds, and each has 4,096 groups, or all of them if there are fewer. It
+  uses its groups again to fill them, but counts each once. From 128 groups up, adding a few leaves
+  the times, the spread and the verdict about the same.
 - `diff` reads all its files before it prints anything, and reports the first fault of OLD, NEW and
   FILE, in that order. A bad line in a table refuses it even if `--only` leaves that range out.
 - In the file of groups, a line with a prefix length is a range, even a /32. So 10.0.0.1 is skipped,

@@ -3,18 +3,19 @@
 // The groups are taken in rounds. Each way answers a round's groups once, and that one pass is both
 // timed and compared. timing.run would go through them all at least seven times, so only its report
 // is used.
+//
+// The report weighs all rounds alike, so they all have as many groups. When the groups run out,
+// they start again from the first.
 import cores
 import random
 import extra/timing
-import ./batch { Batch, capacity }
+import ./batch { Batch, capacity, no_range }
 import ./batch_scan { Columns }
 import ./election { Candidate }
 import ./ranges { Address, multicast }
 import ./rp_set { RpSet }
 
 const round_size = 32 * capacity
-
-// If there are too few groups for this many rounds, they're used again.
 const min_rounds = 16
 
 pub data Disagreement { group: Address, by_trie: Candidate?, by_scan: Candidate? }
@@ -22,9 +23,11 @@ pub data Disagreement { group: Address, by_trie: Candidate?, by_scan: Candidate?
 // How many of the groups have an RP, and for each round, the nanoseconds that a group took.
 pub data Results { served: Int = 0, scan_times: List<F64> = [], trie_times: List<F64> = [] }
 
-type Draws { rng: random.Rng, left: Size, rounds: Size = 0, is_repeat: Bool = false }
+// `left` is how many groups there are before they start again.
+type Draws { rng: random.Rng, left: Size, rounds: Size = 0 }
 
-type Round { batches: List<Batch>, is_repeat: Bool }
+// The first `fresh` of its groups are being used for the first time.
+type Round { batches: List<Batch>, fresh: Size }
 
 // Fails at the first group that gets two different answers.
 pub fn run(set: RpSet, candidates: [Candidate], count: Size, seed: Int) -> Results {
@@ -55,20 +58,24 @@ pub fn Results.times_text(self) -> Text {
 }
 
 fn Draws.next_round(edit self, candidates: [Candidate], count: Size, seed: Int) -> Round? {
-  if @left == 0 {
-    if @rounds >= min_rounds { return none }
-    (@rng, @left, @is_repeat) = (random.new(seed), count, true)
-  }
+  size = min(count, round_size)
+  fresh = (count - @rounds * size).clamp(0, size)
+  if fresh == 0 and @rounds >= min_rounds { return none }
 
-  var batches = List.filled(min(@left, round_size).ceil_div(capacity), Batch {})
-  for edit batch in batches {
-    batch.count = min(@left, capacity)
-    draw_groups(candidates, edit @rng, edit batch.groups[..batch.count])
-    @left -= batch.count
+  var batches = List.filled(size.ceil_div(capacity), Batch {})
+  for at, edit batch in batches {
+    batch.count = min(size - at * capacity, capacity)
+    var filled = 0
+    while filled < batch.count {
+      if @left == 0 { (@rng, @left) = (random.new(seed), count) }
+      more = min(@left, batch.count - filled)
+      draw_groups(candidates, edit @rng, edit batch.groups[filled..filled + more])
+      (filled, @left) = (filled + more, @left - more)
+    }
   }
 
   @rounds += 1
-  Round { batches, is_repeat: @is_repeat }
+  Round { batches, fresh }
 }
 
 // Uniform groups would seldom land in a narrow range. So half come from inside the candidates'
@@ -96,12 +103,13 @@ fn play(take round: Round, set: RpSet, columns: Columns) -> Results {
   scan_time = time_per_group(edit by_scan, (edit batch) => columns.scan(edit batch))
   trie_time = time_per_group(edit by_trie, (edit batch) => set.answer(edit batch))
   var served = 0
-  for at, batch in by_trie { served += compare(batch, by_scan[at]) }
-  Results {
-    served: if round.is_repeat { 0 } else { served },
-    scan_times: [scan_time],
-    trie_times: [trie_time],
+  for at, batch in by_trie {
+    compare(batch, by_scan[at])
+    fresh = (round.fresh - at * capacity).clamp(0, batch.count)
+    served += batch.lengths[..fresh].count(length => length != no_range)
   }
+
+  Results { served, scan_times: [scan_time], trie_times: [trie_time] }
 }
 
 fn time_per_group(edit batches: [Batch], find: fn(edit Batch)) -> F64 {
@@ -110,8 +118,7 @@ fn time_per_group(edit batches: [Batch], find: fn(edit Batch)) -> F64 {
   F64(FineClock.nanos() - start) / F64(batches.sum(batch => batch.count))
 }
 
-// Returns how many of the groups have an RP.
-fn compare(by_trie: Batch, by_scan: Batch) -> Int {
+fn compare(by_trie: Batch, by_scan: Batch) {
   count = by_trie.count
   lengths = by_trie.lengths[..count]
   if lengths != by_scan.lengths[..count] or by_trie.rps[..count] != by_scan.rps[..count] {
@@ -121,6 +128,4 @@ fn compare(by_trie: Batch, by_scan: Batch) -> Int {
       fail Disagreement { group, by_trie: by_trie.answer(at), by_scan: by_scan.answer(at) }
     }
   }
-
-  lengths.count(length => length != batch.no_range)
 }
