@@ -121,6 +121,41 @@ test "a comment doesn't swallow the lines after it when they end with a lone CR"
   })
 }
 
+const line_break = "the comment has a line break that isn't LF, such as a form feed or U+2028"
+
+test "a comment doesn't hide a line behind any other line break" with scenarios {
+  other = each("\u{b}", "\u{c}", "\u{85}", "\u{2028}", "\u{2029}")
+  with_tool(() => {
+    scenarios.write_file(
+      "t",
+      "239.0.0.0/8 10.0.1.1\n# new{other}239.9.0.0/16 10.0.5.1\n239.8.0.0/16\n",
+    )
+    scenarios.write_file("live", "239.1.2.3\n# paging{other}239.255.0.9\n")
+    expect run_command("lookup t 239.9.0.1") == refusal("line 2 of the table: {line_break}")
+    expect run_command("bench t") == refusal("line 2 of the table: {line_break}")
+    expect run_command("diff rps t") == refusal("line 2 of the new table: {line_break}")
+    expect run_command("diff rps rps --only live") == refusal("line 2 of the groups: {line_break}")
+    expect run_command(
+      "lookup rps",
+      input: "225.0.0.1\n239.1.2 # video{other}239.255.0.9\n239.1.2.4\n",
+    )
+      == CommandResult {
+        ..refusal("line 2 of the input: {line_break}"),
+        stdout: "225.0.0.1 none\n",
+      }
+  })
+}
+
+test "a comment may have other text, and a form feed outside one is space" with scenarios {
+  expect_diff(
+    "# Ålesund … вход \u{2027}\n\u{c}\n{with_paging}",
+    "",
+    CommandResult { stdout: "moved 0 of 1, lost 0, gained 0\n" },
+    "--only live",
+    "10.0.0.1\n232.1.1.1\t# Ås\tvideo\n",
+  )
+}
+
 table LineEnd | text: Str {
   lf          | "\n"
   cr_lf       | "\r\n"
