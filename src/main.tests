@@ -156,11 +156,17 @@ test "a comment may have other text, and a form feed outside one is space" with 
   )
 }
 
-table LineEnd | text: Str {
-  lf          | "\n"
-  cr_lf       | "\r\n"
-  cr          | "\r"
+// All that Unicode counts as a line break, apart from LF and CR LF.
+table OtherBreak      | text: Str {
+  cr                  | "\r"
+  vertical_tab        | "\u{b}"
+  form_feed           | "\u{c}"
+  next_line           | "\u{85}"
+  line_separator      | "\u{2028}"
+  paragraph_separator | "\u{2029}"
 }
+
+type LineEnd = lf | cr_lf | other(OtherBreak)
 
 data Layout { has_content: Bool, has_comment: Bool, end: LineEnd }
 
@@ -170,7 +176,11 @@ fn laid_out(layouts: [Layout], content: fn(Int) -> Text) -> Text {
   for at, layout in layouts {
     if layout.has_content { text.add(content(at)) }
     if layout.has_comment { text.add("# a note") }
-    text.add(layout.end.text)
+    text.add(match layout.end {
+      :lf => "\n"
+      :cr_lf => "\r\n"
+      :other(other) => other.text
+    })
   }
 
   text
@@ -194,7 +204,7 @@ test "no entry or group is skipped, however lines end" (drawn: List<Layout>) wit
     all = laid_out(plain, n => "239.0.0.{n} 10.0.0.{n} 239.0.0.{n}/32").lines()
     stdout = all.filter(line => not line.is_empty()).map(line => "{line}\n").join("")
     if outcome.exit_code == 2 {
-      expect layouts.any(layout => layout.end == :cr) and stdout.starts_with(outcome.stdout)
+      expect layouts.any(layout => layout.end is :other(_)) and stdout.starts_with(outcome.stdout)
     } else {
       expect outcome == CommandResult { stdout }
     }

@@ -66,8 +66,20 @@ pub spec fn is_good_line(line: [u8]) -> Bool {
   is_one_line(line) and (uncommented(line).is_empty() or not entries_on(line).is_empty())
 }
 
-// An editor may show what follows a CR as a line of its own, which a comment mustn't swallow.
-pub spec fn is_one_line(line: [u8]) -> Bool { not line.trim().has('\r') }
+// An editor may show what follows any line break as a line of its own, which a comment mustn't
+// swallow.
+pub spec fn is_one_line(line: [u8]) -> Bool {
+  not line.trim().has('\r') and not (line.cut('#').1 is some(comment) and has_other_break(comment))
+}
+
+// Unicode's line breaks, apart from LF and CR.
+spec fn has_other_break(text: [u8]) -> Bool {
+  text.has('\u{b}')
+    or text.has('\u{c}')
+    or text.contains("\u{85}")
+    or text.contains("\u{2028}")
+    or text.contains("\u{2029}")
+}
 
 pub spec fn entries_on(line: [u8]) -> [Candidate] {
   candidate = entry_in(uncommented(line)) else return []
