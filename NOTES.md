@@ -36,6 +36,7 @@ If the mark should win there, SPEC.md and rule 2 have to change first.
 14. `diff` gives its verdict, 0 or 1, only if it has compared at least one group, and left out no
     file of groups that it was given.
 15. `bench` compares the trie with the scan on every one of its groups.
+16. A comment never hides a line behind a CR, a vertical tab, a form feed, U+0085, U+2028 or U+2029.
 
 ## Other rules
 - The hash is the same on every machine and in every release, since routers that ran different
@@ -50,6 +51,9 @@ If the mark should win there, SPEC.md and rule 2 have to change first.
   since it's probably a slip. So is an address with a leading zero, which some tools read as octal.
 - A line ends with LF or CR LF. One that has a CR inside it is refused, even in a comment, since an
   editor may show the rest as another line.
+- A line is also bad if its comment has one of rule 16's other line breaks, in UTF-8, even at its end.
+  That's reported ahead of its other faults, except a lone CR, and lines are still counted by LFs.
+  Any other bytes may be in a comment. Outside one, a form feed is space.
 - A prefix length may have leading zeros, so /08 is /8.
 - A table that may have been cut short is accepted: its last line needs no LF, and it may be empty.
 - An entry that's repeated counts once. It's marked if any of its lines is.

@@ -21,6 +21,7 @@ pub table Problem | message: LogLine {
   bad_group       | "expected a group's IPv4 address, such as 239.1.2.3"
   bad_selection   | "expected one IPv4 group or range, such as 239.1.2.3 or 239.1.0.0/16"
   lone_cr         | "expected LF or CR LF at the end of each line, but found a lone CR"
+  other_break     | "the comment has a line break that isn't LF, such as a form feed or U+2028"
 }
 
 pub data BadLine { number: Int, problem: Problem }
@@ -179,8 +180,22 @@ pub fn content_of(line: [u8]) -> [u8]? {
   claim if succeeds { (result is none) == uncommented(line).is_empty() }
 
   if line.trim().has('\r') { fail Problem.lone_cr }
-  content = line.cut('#').0.trim()
+  (start, rest) = line.cut('#')
+  if rest is some(comment) and hides_a_line(comment) { fail Problem.other_break }
+  content = start.trim()
   if content.is_empty() { none } else { content }
+}
+
+fn hides_a_line(comment: [u8]) -> Bool {
+  claim result == has_other_break(comment)
+
+  // Few comments have a byte that could start one, and one pass is much quicker than five searches.
+  if comment.count(byte => byte is 0x0b | 0x0c | 0xc2 | 0xe2) == 0 { return false }
+  comment.has('\u{b}')
+    or comment.has('\u{c}')
+    or comment.contains("\u{85}")
+    or comment.contains("\u{2028}")
+    or comment.contains("\u{2029}")
 }
 
 pub fn parse_group(text: [u8]) -> Address {

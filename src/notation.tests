@@ -15,6 +15,37 @@ test "a CR is only allowed in the space around a line" {
     == :lone_cr
 }
 
+test "any other line break in a comment is the line's first fault, but for a lone CR" {
+  other = each("\u{b}", "\u{c}", "\u{85}", "\u{2028}", "\u{2029}")
+  start = each("", "239.0.0.0/8 10.0.0.1 ", "oops", "10.0.0.0/8 0.0.0.0 7")
+  comment = each("#{other}", "# a{other}b", "# a # b{other} \r\n", "#{other}# a")
+  expect problem_with("{start}{comment}") == :other_break
+  expect problem_with("{start}#{each("{other}\ra", "\r{other}a")}") == :lone_cr
+}
+
+test "a comment may have any other bytes, even part of a line break" {
+  others: List<List<u8>> = [
+    [0x00, 0x09, 0x0e, 0x1c, 0x1e, 0xff],
+    [0x85],
+    [0xc3, 0x85],
+    [0xc2, 0x84, 0xc2, 0x86, 0xc2],
+    [0x80, 0xa8, 0xe2, 0x80],
+    [0xe2, 0x80, 0xa7, 0xe2, 0x80, 0xaa, 0xe2, 0x81, 0xa8],
+  ]
+
+  entry = "239.0.0.0/8 10.0.0.1"
+  for other in others {
+    expect parse_table(concat(["{entry} #", other])) == parse_table(entry)
+  }
+}
+
+test "outside a comment, a form feed is space, and the other line breaks are text" {
+  expect parse_table("\u{c}239.0.0.0/8\u{c}10.0.0.1\u{c}# a note")
+    == parse_table("239.0.0.0/8 10.0.0.1")
+  other = each("\u{b}", "\u{85}", "\u{2028}", "\u{2029}")
+  expect problem_with("239.0.0.0/8 10.0.0.1{other}# a note") == :bad_rp
+}
+
 test "a table can start with a byte-order mark" {
   expect parse_table("\u{feff}239.0.0.0/8 10.0.0.1") == parse_table("239.0.0.0/8 10.0.0.1")
 }
