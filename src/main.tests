@@ -664,9 +664,13 @@ test "a more specific range still wins over a marked entry" with scenarios {
   )
 }
 
+const only_preferred = "only `preferred` may follow the RP"
+
 test "a misspelled mark, or a marked entry that's impossible, refuses the table" with scenarios {
   (line, message) = each(
-    ("239.1.0.0/16 10.0.2.2 Preferred", "expected a range and an RP, as in 239.1.0.0/16 10.0.0.1"),
+    ("239.0.0.0/8 10.0.1.1 prefered", only_preferred),
+    ("239.1.0.0/16 10.0.2.2 Preferred", only_preferred),
+    ("239.1.0.0/16 10.0.2.2 preferred now", only_preferred),
     ("239.2.0.0/16 127.0.0.1 preferred", not_unicast),
   )
 
