@@ -208,6 +208,7 @@ pub fn parse_group(text: [u8]) -> Address {
 fn parse_entry(entry: [u8]) -> (Candidate, Bool) {
   claim if succeeds { result.0 == entry_in(entry) } else { entry_in(entry) is none }
   claim if succeeds { result.1 == is_marked(entry) }
+  claim if fails problem { has_fault(entry, problem) }
 
   words = entry.words().list()
   is_preferred = words.size == 3 and words[2] == preferred_word
@@ -215,6 +216,17 @@ fn parse_entry(entry: [u8]) -> (Candidate, Bool) {
   range = parse_range(words[0])
   rp = parse_address(words[1]) else fail Problem.bad_rp
   (Candidate { range, rp }, is_preferred)
+}
+
+// The part of the entry that the problem's message blames is really missing or wrong.
+spec fn has_fault(entry: [u8], problem: Problem) -> Bool {
+  words = entry.word_list()
+  match problem {
+    :bad_entry => words.size < 2
+    :bad_range | :bad_length | :stray_bits => words.size >= 1 and range_in(words[0]) is none
+    :bad_rp => words.size >= 2 and address_in(words[1]) is none
+    else => false
+  }
 }
 
 pub fn parse_range(text: [u8]) -> Range {
