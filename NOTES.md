@@ -57,8 +57,8 @@ If the mark should win there, SPEC.md and rule 2 have to change first.
 - A prefix length may have leading zeros, so /08 is /8.
 - A table that may have been cut short is accepted: its last line needs no LF, and it may be empty.
 - An entry that's repeated counts once. It's marked if any of its lines is.
-- A line with a third word other than `preferred`, or with a fourth, is malformed. That's reported
-  ahead of any fault in its range or its RP.
+- A line with a third word other than `preferred`, or with a fourth, is malformed. The message says
+  that only `preferred` may follow the RP, and comes ahead of any fault in its range or its RP.
 - `preferred` belongs only in tables. A line of groups that has it is refused, and no answer or
   report shows it.
 - `lookup` skips blank lines, comments and a leading byte-order mark on standard input, as in a table.

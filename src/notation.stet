@@ -12,6 +12,7 @@ const preferred_word = "preferred"
 
 pub table Problem | message: LogLine {
   bad_entry       | "expected a range and an RP, as in 239.1.0.0/16 10.0.0.1"
+  bad_mark        | "only `preferred` may follow the RP"
   bad_range       | "expected an IPv4 range, such as 239.1.0.0/16"
   bad_length      | "expected a prefix length from 0 to 32"
   stray_bits      | "the range's address has bits set after its prefix"
@@ -212,7 +213,8 @@ fn parse_entry(entry: [u8]) -> (Candidate, Bool) {
 
   words = entry.words().list()
   is_preferred = words.size == 3 and words[2] == preferred_word
-  if words.size != 2 and not is_preferred { fail Problem.bad_entry }
+  if words.size < 2 { fail Problem.bad_entry }
+  if words.size > 2 and not is_preferred { fail Problem.bad_mark }
   range = parse_range(words[0])
   rp = parse_address(words[1]) else fail Problem.bad_rp
   (Candidate { range, rp }, is_preferred)
@@ -223,6 +225,7 @@ spec fn has_fault(entry: [u8], problem: Problem) -> Bool {
   words = entry.word_list()
   match problem {
     :bad_entry => words.size < 2
+    :bad_mark => words.size > 2 and not is_marked(entry)
     :bad_range | :bad_length | :stray_bits => words.size >= 1 and range_in(words[0]) is none
     :bad_rp => words.size >= 2 and address_in(words[1]) is none
     else => false

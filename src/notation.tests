@@ -80,7 +80,7 @@ fn problem_with(entry: Str) -> Problem? {
 
 test "each kind of bad entry is refused" {
   expect problem_with("239.0.0.0/8") == :bad_entry
-  expect problem_with("239.0.0.0/8 10.0.0.1 7") == :bad_entry
+  expect problem_with("239.0.0.0/8 10.0.0.1 7") == :bad_mark
   expect problem_with("239.0.0.0 10.0.0.1") == :bad_range
   expect problem_with("239.0.0/8 10.0.0.1") == :bad_range
   expect problem_with("ff05::/16 10.0.0.1") == :bad_range
@@ -99,13 +99,13 @@ test "each kind of bad entry is refused" {
 test "any other third word, or any fourth, is malformed" {
   rest =
     each("Preferred", "PREFERRED", "prefer", "preferred,", "preferred preferred", "7 preferred")
-  expect problem_with("239.0.0.0/8 10.0.0.1 {rest}") == :bad_entry
+  expect problem_with("239.0.0.0/8 10.0.0.1 {rest}") == :bad_mark
 }
 
 test "a marked line's range and RP are checked like any other's" {
   expect problem_with("preferred") == :bad_entry
-  expect problem_with("preferred 239.0.0.0/8 10.0.0.1") == :bad_entry
-  expect problem_with("239.0.0.0/8 preferred 10.0.0.1") == :bad_entry
+  expect problem_with("preferred 239.0.0.0/8 10.0.0.1") == :bad_mark
+  expect problem_with("239.0.0.0/8 preferred 10.0.0.1") == :bad_mark
   expect problem_with("239.0.0.0/8 preferred") == :bad_rp
   expect problem_with("239.0.0.0/8 10.0.0.1preferred") == :bad_rp
   expect problem_with("239.0.0.0/8 10.0.0.1\rpreferred") == :lone_cr
@@ -139,7 +139,7 @@ test "an RP has to be unicast" {
 
 test "a malformed entry is reported ahead of an impossible range, and that ahead of its RP" {
   expect problem_with("10.0.0.0/8\r0.0.0.0") == :lone_cr
-  expect problem_with("10.0.0.0/8 0.0.0.0 7") == :bad_entry
+  expect problem_with("10.0.0.0/8 0.0.0.0 7") == :bad_mark
   expect problem_with("10.0.0.0 0.0.0.0") == :bad_range
   expect problem_with("10.0.0.0/33 0.0.0.0") == :bad_length
   expect problem_with("10.1.0.0/8 0.0.0.0") == :stray_bits
