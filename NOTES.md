@@ -1,17 +1,5 @@
 # Notes
 
-## Open question
-Should a marked entry also beat an unmarked one whose range is more specific? The ticket for
-`preferred` says that a marked entry "serves every group in its range ahead of unmarked entries".
-But SPEC.md and rule 2 say that no containing range is more specific than the chosen one, and the
-ticket doesn't lift that. So the rule is kept, and a mark counts only among entries with the same
-range. Here 239.1.8.1 goes to 10.0.2.9, and the rest of the /16, outside the /24, to 10.0.2.1:
-
-    239.1.0.0/16 10.0.2.1 preferred
-    239.1.8.0/24 10.0.2.9
-
-If the mark should win there, SPEC.md and rule 2 have to change first.
-
 ## Rules that must always hold
 1. The trie and the scan always pick the same rendezvous point.
 2. The chosen range contains the group, and no range that contains it is more specific,

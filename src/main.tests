@@ -651,7 +651,6 @@ test "an entry is marked if any of its lines has the word outside a comment" wit
     """)
 }
 
-// See the open question in NOTES.md.
 test "a more specific range still wins over a marked entry" with scenarios {
   expect_answers(
     "{preferred_video}239.1.8.0/24 10.0.2.9",
