@@ -39,8 +39,8 @@
   since it's probably a slip. So is an address with a leading zero, which some tools read as octal.
 - A line ends with LF or CR LF. One that has a CR inside it is refused, even in a comment, since an
   editor may show the rest as another line.
-- A line is also bad if its comment has one of rule 16's other line breaks, in UTF-8, even at its end.
-  That's reported ahead of its other faults, except a lone CR, and lines are still counted by LFs.
+- A line is also bad if its comment has one of rule 16's other line breaks, in UTF-8, even at its
+  end. That's reported ahead of its other faults, except a lone CR, and lines are counted by LFs.
   Any other bytes may be in a comment. Outside one, a form feed is space.
 - A prefix length may have leading zeros, so /08 is /8.
 - A table that may have been cut short is accepted: its last line needs no LF, and it may be empty.

@@ -244,7 +244,46 @@ def check_diff(seed, has_file, share):
     return got.returncode
 
 
+# Gives a few lines comments that are made of line breaks and their parts, and has one of the three
+# readers read them. Returns the words that the message has to have, if they're refused.
+def check_comments(seed):
+    rng = random.Random(seed)
+    breaks = [each.encode() for each in "\v\f\x85\u2028\u2029"]
+    parts = [bytes([byte]) for byte in b"\xc2\x85\xe2\x80\xa7\xa8\xa9\xff\t#"] + [b"\xe2\x80"]
+    parts = parts * 4 + breaks + [b"x" * rng.randrange(100)] * 20
+    comments = [b"".join(rng.choices(parts, k=rng.randrange(8))) for _ in range(3)]
+    source, contents, arguments = rng.choice([
+        ("table", [b"", b"239.0.0.0/8 10.0.0.1"], ["lookup", "lines", "239.1.2.3"]),
+        ("input", [b"", b"239.1.2.3"], ["lookup", "empty"]),
+        ("groups", [b"", b"139.1.2.3", b"239.1.2.3"], ["diff", "empty", "empty", "--only=lines"]),
+    ])
+    starts = rng.choices(contents, k=len(comments))
+    text = rng.choice([b"\n", b"\r\n"]).join(map(b"#".join, zip(starts, comments)))
+    for name, data in [("lines", text), ("empty", b"")]:
+        with open(name, "wb") as file:
+            file.write(data)
+
+    with open("lines", "rb") as file:
+        command = [os.environ["PROGRAM"]] + arguments
+        got = subprocess.run(command, stdin=file, capture_output=True, text=True)
+
+    bad = [at for at, comment in enumerate(comments, 1) if any(each in comment for each in breaks)]
+    if bad:
+        start, words = f"rp-lookup: line {bad[0]} of the {source}: ", "line break"
+    elif source == "groups" and b"239.1.2.3" not in starts:
+        start, words = "rp-lookup: ", "no multicast group"
+    else:
+        assert (got.returncode, got.stderr) == (0, ""), f"seed {seed}: {got}"
+        return None
+
+    answers = starts[: bad[0] - 1].count(b"239.1.2.3") if source == "input" else 0
+    assert (got.returncode, got.stdout) == (2, "239.1.2.3 none\n" * answers), f"seed {seed}: {got}"
+    assert got.stderr.startswith(start) and words in got.stderr, f"seed {seed}: {got}"
+    return words
+
+
 assert len({hash_of(TIED_GROUP, rp) for rp in TIED_RPS}) == 1
+assert {check_comments(seed) for seed in range(600)} == {None, "line break", "no multicast group"}
 for share in (0, 0.3):
     for seed in range(24):
         check(seed, count=[0, 5, 40, 300][seed % 4], shortest=[4, 8, 18][seed % 3], share=share)
