@@ -743,3 +743,111 @@ test "a mark that changes no group's RP moves nothing" with scenarios {
     stdout: "moved 0 of 268435456, lost 0, gained 0\n",
   })
 }
+
+test "a tie in the hash goes to the highest address" with scenarios {
+  text = """
+    239.1.0.0/16 10.0.135.32
+    239.1.0.0/16 10.0.151.172
+    224.0.1.0/24 10.0.182.149
+    224.0.1.0/24 10.0.89.232
+
+    """
+  expect_answers(text, """
+    239.1.2.3 10.0.151.172 239.1.0.0/16
+    224.0.1.39 10.0.182.149 224.0.1.0/24
+    239.1.2.4 10.0.151.172 239.1.0.0/16
+    239.1.2.5 10.0.135.32 239.1.0.0/16
+    224.0.1.40 10.0.182.149 224.0.1.0/24
+
+    """)
+}
+
+test "a narrower range takes just its own groups from a marked entry" with scenarios {
+  text = """
+    239.1.0.0/16 10.0.2.1 preferred
+    239.1.0.0/16 10.0.2.2
+    239.1.8.0/24 10.0.2.9
+
+    """
+  expect_answers(text, """
+    239.1.7.255 10.0.2.1 239.1.0.0/16
+    239.1.8.0 10.0.2.9 239.1.8.0/24
+    239.1.8.255 10.0.2.9 239.1.8.0/24
+    239.1.9.0 10.0.2.1 239.1.0.0/16
+
+    """)
+}
+
+test "nine RPs share a range, whether it's written with /8 or /08" with scenarios {
+  entries = List.filled_by(9, i => "239.0.0.0/{if i < 4 { "08" } else { "8" }} 10.0.1.{i + 1}")
+  groups = List.filled_by(12, i => "239.5.0.{i}")
+  input = "\u{feff}{groups[..6].join("\n")}\n\n# more\n{groups[6..].join("\n")}"
+  stdout = """
+    239.5.0.0 10.0.1.4 239.0.0.0/8
+    239.5.0.1 10.0.1.5 239.0.0.0/8
+    239.5.0.2 10.0.1.3 239.0.0.0/8
+    239.5.0.3 10.0.1.3 239.0.0.0/8
+    239.5.0.4 10.0.1.7 239.0.0.0/8
+    239.5.0.5 10.0.1.6 239.0.0.0/8
+    239.5.0.6 10.0.1.3 239.0.0.0/8
+    239.5.0.7 10.0.1.8 239.0.0.0/8
+    239.5.0.8 10.0.1.2 239.0.0.0/8
+    239.5.0.9 10.0.1.9 239.0.0.0/8
+    239.5.0.10 10.0.1.7 239.0.0.0/8
+    239.5.0.11 10.0.1.5 239.0.0.0/8
+
+    """
+  with_tool(() => {
+    scenarios.write_file("t", "\u{feff}{entries.join("\n")}")
+    expect run_command("lookup t", input: input) == CommandResult { stdout }
+  })
+}
+
+test "a group with a leading zero is refused" with scenarios {
+  with_tool(() => {
+    scenarios.write_file("t", "239.0.0.0/8 10.0.1.1\n")
+    expect run_command("lookup t 239.1.2.3 239.01.2.4 239.1.2.5") == CommandResult {
+      ..refusal("\"239.01.2.4\": expected a group's IPv4 address, such as 239.1.2.3"),
+      stdout: "239.1.2.3 10.0.1.1 239.0.0.0/8\n",
+    }
+  })
+}
+
+test "a lone CR is reported ahead of another line break" with scenarios {
+  advice = "expected LF or CR LF at the end of each line, but found a lone CR"
+  with_tool(() => {
+    scenarios.write_file("t", "239.0.0.0/8 10.0.1.1\n# new\u{2028}video\r239.1.0.0/16 10.0.2.1\n")
+    expect run_command("bench t") == refusal("line 2 of the table: {advice}")
+  })
+}
+
+test "deleting every standby moves nothing" with scenarios {
+  marked = "239.1.0.0/16 10.0.2.1 preferred\n"
+  expect_diff("{marked}239.1.0.0/16 10.0.2.2\n239.1.0.0/16 10.0.2.3\n", marked, CommandResult {
+    stdout: "moved 0 of 268435456, lost 0, gained 0\n",
+  })
+}
+
+test "a group that isn't multicast is skipped, but its /32 is refused" with scenarios {
+  expect_diff(
+    without_paging,
+    without_paging,
+    refusal("line 3 of the groups: {not_multicast}"),
+    "--only live",
+    "239.1.2.3\n10.0.0.1\n10.0.0.1/32\n",
+  )
+}
+
+test "diff's options may come anywhere, and its last range needs no LF" with scenarios {
+  stdout = """
+    239.255.0.9 10.0.4.1 239.255.0.9/32 -> 10.0.1.1 239.0.0.0/8
+    moved 1 of 65536, lost 0, gained 0
+
+    """
+  with_tool(() => {
+    scenarios.write_file("old", with_paging)
+    scenarios.write_file("new", without_paging)
+    scenarios.write_file("live", "239.255.0.0/16")
+    expect run_command("diff --list old new --only=live --list") == moved(stdout)
+  })
+}
