@@ -2,9 +2,11 @@
 part proofs/answers
 
 import ./batch { Batch, Finder, no_range }
-import ./lines { Lines, Rows, copy_is_faithful, is_line, line_is_next_part, starts_with_address }
-import ./notation { BadLine }
+import ./layout
+import ./lines { Lines, Rows, copy_is_faithful, is_line, starts_with_address }
+import ./notation
 import ./printer { Printer }
+import ./problems { BadLine }
 import ./ranges { Address }
 import ./stream { Output }
 
@@ -55,11 +57,10 @@ pub fn answer_lines(text: [u8], edit output: Output, finder: any Finder) -> Int 
 
 // A line has a group, or else nothing but space and a comment.
 spec fn is_good(line: [u8]) -> Bool {
-  notation.is_one_line(line)
-    and (notation.uncommented(line).is_empty() or group_on(line) is not none)
+  layout.is_one_line(line) and (layout.uncommented(line).is_empty() or group_on(line) is not none)
 }
 
-spec fn group_on(line: [u8]) -> Address? { notation.address_in(notation.uncommented(line)) }
+spec fn group_on(line: [u8]) -> Address? { notation.address_in(layout.uncommented(line)) }
 
 spec fn are_good(all: [[u8]]) -> Bool {
   every line in all { is_good(line) }
@@ -139,7 +140,7 @@ fn read_groups(text: [u8], lines: Lines, edit rows: Rows, edit batch: Batch) -> 
     var start = lines.start(line), width = rows.widths[line], group = batch.groups[line]
     var source = text
     if width == 0 {
-      found = notation.content_of(lines.get(text, line)) catch problem {
+      found = layout.content_of(lines.get(text, line)) catch problem {
         return BadLine { number: line + 1, problem }
       }
 

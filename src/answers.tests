@@ -1,8 +1,8 @@
 import sim
-import ./helpers { set_answer }
 import ./batch { capacity }
 import ./election { Candidate }
-import ./ranges { Address, PrefixLength, Range }
+import ./helpers { set_answer }
+import ./ranges { PrefixLength, Range }
 
 // Makes up an answer from the group, so that the tests see every length and shape of address.
 fn made_up_answer(group: Address) -> Candidate? {
@@ -24,7 +24,8 @@ MadeUp is Finder {
 fn plain_answer_lines(text: [u8], edit output: List<u8>) -> Int {
   all = text.split_inclusive('\n')
   for index, line in all {
-    found = notation.content_of(line) catch problem { fail BadLine { number: index + 1, problem } }
+    found = layout.content_of(line) catch problem { fail BadLine { number: index + 1, problem } }
+
     content = found else continue
     group = notation.parse_group(content) catch problem {
       fail BadLine { number: index + 1, problem }

@@ -1,12 +1,14 @@
 // Reads the file of groups that `diff --only` compares.
 must not panic
 
-import ./notation { BadLine, Problem }
+import ./layout
+import ./notation
+import ./problems { BadLine, Problem }
 import ./ranges { Range }
 
 // Returns a range for each line that names any multicast groups. A single group is a /32.
 pub fn parse_groups(text: [u8]) -> List<Range> {
-  spec lines = notation.lines_of(text)
+  spec lines = layout.lines_of(text)
   claim if succeeds { is_group_file(text, result) and are_multicast(result) }
   claim if fails bad {
     lines.find_where(line => not is_good_line(line)) == bad.number - 1
@@ -15,7 +17,7 @@ pub fn parse_groups(text: [u8]) -> List<Range> {
   claim never panics
   claim terminates
 
-  without_mark = text.strip_prefix(notation.byte_order_mark) else text
+  without_mark = text.strip_prefix(layout.byte_order_mark) else text
   var found = List<Range>()
   for index, line in without_mark.split('\n').list() {
     invariant has_ranges(lines[..index], found) and are_multicast(found)
@@ -29,7 +31,7 @@ pub fn parse_groups(text: [u8]) -> List<Range> {
 
 // Every line is good, and these are their ranges, in order.
 pub spec fn is_group_file(text: [u8], found: [Range]) -> Bool {
-  has_ranges(notation.lines_of(text), found)
+  has_ranges(layout.lines_of(text), found)
 }
 
 spec fn has_ranges(lines: [[u8]], found: [Range]) -> Bool {
@@ -42,13 +44,13 @@ pub spec fn are_multicast(found: [Range]) -> Bool {
 
 // A line has any one address, or a range that a table would allow, or just space and a comment.
 spec fn is_good_line(line: [u8]) -> Bool {
-  content = notation.uncommented(line)
-  notation.is_one_line(line)
+  content = layout.uncommented(line)
+  layout.is_one_line(line)
     and (content.is_empty() or notation.address_in(content) is not none or ranges_on(line).size > 0)
 }
 
 spec fn ranges_on(line: [u8]) -> [Range] {
-  content = notation.uncommented(line)
+  content = layout.uncommented(line)
   if notation.address_in(content) is some(group) {
     return if 224 <= group >> 24 <= 239 { [Range { first: group, length: 32 }] } else { [] }
   }
@@ -63,7 +65,7 @@ fn parse_line(line: [u8]) -> Range? {
     ranges_on(line) == if result is some(range) { [range] } else { [] }
   }
 
-  content = try notation.content_of(line)
+  content = try layout.content_of(line)
   if content.words().count() != 1 { fail Problem.bad_selection }
   if content.has('/') {
     range = notation.parse_range(content)

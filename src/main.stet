@@ -16,6 +16,7 @@ import ./election { Candidate }
 import ./group_reader
 import ./group_set { is_in_ranges }
 import ./notation
+import ./problems { BadLine, Problem }
 import ./ranges { Address, Range, multicast }
 import ./rp_set { RpSet }
 import ./stream
@@ -60,7 +61,7 @@ table Source | title: LogLine {
   input      | "the input"
 }
 
-type Failure = bad_line(Source, notation.BadLine) | bad_operand(Text) | no_groups
+type Failure = bad_line(Source, BadLine) | bad_operand(Text) | no_groups
 
 // Returns the table's candidates, which leave out its standbys.
 fn load(table: Path, source: Source) -> List<Candidate> {
@@ -101,7 +102,7 @@ fn answer_groups<F: Finder>(operands: [Text], finder: F) {
   if not operands.is_empty() { return answer_operands(operands, finder) }
   stream.convert_lines((text, edit output) => {
     answers.answer_lines(text, edit output, finder)
-  }) catch notation.BadLine(bad) {
+  }) catch BadLine(bad) {
     fail Failure.bad_line(:input, bad)
   }
 }
@@ -248,7 +249,7 @@ fn run(command: Command) -> u8 {
 fn Failure.message(self) -> LogLine {
   match self {
     :bad_line(source, bad) => "line {bad.number} of {source.title}: {bad.problem.message}"
-    :bad_operand(text) => "{text}: {notation.Problem.bad_group.message}"
+    :bad_operand(text) => "{text}: {Problem.bad_group.message}"
     :no_groups => "the file of groups has no multicast group, so there's nothing to compare"
   }
 }

@@ -684,9 +684,9 @@ test "a line of groups can't have the mark" with scenarios {
   with_tool(() => {
     scenarios.write_file("live", line)
     expect run_command("lookup rps", input: line)
-      == refusal("line 1 of the input: {notation.Problem.bad_group.message}")
+      == refusal("line 1 of the input: {Problem.bad_group.message}")
     expect run_command("diff rps rps --only live")
-      == refusal("line 1 of the groups: {notation.Problem.bad_selection.message}")
+      == refusal("line 1 of the groups: {Problem.bad_selection.message}")
   })
 }
 

@@ -3,33 +3,16 @@ must not panic
 
 import addr
 import ./election { Candidate }
+import ./layout
+import ./problems { BadLine, Problem }
 import ./ranges { Address, PrefixLength, Range }
 import ./rp_table { Table }
 
-pub const byte_order_mark = "\u{feff}"
-
 const preferred_word = "preferred"
-
-pub table Problem | message: LogLine {
-  bad_entry       | "expected a range and an RP, as in 239.1.0.0/16 10.0.0.1"
-  bad_mark        | "only `preferred` may follow the RP"
-  bad_range       | "expected an IPv4 range, such as 239.1.0.0/16"
-  bad_length      | "expected a prefix length from 0 to 32"
-  stray_bits      | "the range's address has bits set after its prefix"
-  bad_rp          | "expected the RP's IPv4 address, such as 10.0.0.1"
-  not_multicast   | "expected a multicast range, wholly inside 224.0.0.0/4"
-  not_unicast     | "expected a unicast RP, whose first number is from 1 to 223 and isn't 127"
-  bad_group       | "expected a group's IPv4 address, such as 239.1.2.3"
-  bad_selection   | "expected one IPv4 group or range, such as 239.1.2.3 or 239.1.0.0/16"
-  lone_cr         | "expected LF or CR LF at the end of each line, but found a lone CR"
-  other_break     | "the comment has a line break that isn't LF, such as a form feed or U+2028"
-}
-
-pub data BadLine { number: Int, problem: Problem }
 
 // One bad line refuses the whole table. A router that skipped it would disagree with the others.
 pub fn parse_table(text: [u8]) -> Table {
-  spec lines = lines_of(text)
+  spec lines = layout.lines_of(text)
   claim if succeeds { is_table(text, result) }
   claim if fails bad {
     lines.find_where(line => not is_good_line(line)) == bad.number - 1
@@ -38,7 +21,7 @@ pub fn parse_table(text: [u8]) -> Table {
   claim never panics
   claim terminates
 
-  without_mark = text.strip_prefix(byte_order_mark) else text
+  without_mark = text.strip_prefix(layout.byte_order_mark) else text
   var table = Table.new()
   for index, line in without_mark.split('\n').list() {
     invariant has_entries(lines[..index], table)
@@ -50,7 +33,7 @@ pub fn parse_table(text: [u8]) -> Table {
 }
 
 // Every line is good, and the table has just their entries and marks, in order.
-pub spec fn is_table(text: [u8], table: Table) -> Bool { has_entries(lines_of(text), table) }
+pub spec fn is_table(text: [u8], table: Table) -> Bool { has_entries(layout.lines_of(text), table) }
 
 pub spec fn has_entries(lines: [[u8]], table: Table) -> Bool {
   (every line in lines { is_good_line(line) })
@@ -58,38 +41,19 @@ pub spec fn has_entries(lines: [[u8]], table: Table) -> Bool {
     and table.preferred == lines.flat_map(line => preferred_on(line))
 }
 
-pub spec fn lines_of(text: [u8]) -> [[u8]] {
-  start = if text.starts_with(byte_order_mark) { byte_order_mark.size } else { 0 }
-  text[start..].parts('\n')
-}
-
 // A line has an allowed entry, or else nothing but space and a comment.
 pub spec fn is_good_line(line: [u8]) -> Bool {
-  is_one_line(line) and (uncommented(line).is_empty() or not entries_on(line).is_empty())
-}
-
-// An editor may show what follows any line break as a line of its own, which a comment mustn't
-// swallow.
-pub spec fn is_one_line(line: [u8]) -> Bool {
-  not line.trim().has('\r') and not (line.cut('#').1 is some(comment) and has_other_break(comment))
-}
-
-// Unicode's line breaks, apart from LF and CR.
-spec fn has_other_break(text: [u8]) -> Bool {
-  text.has('\u{b}')
-    or text.has('\u{c}')
-    or text.contains("\u{85}")
-    or text.contains("\u{2028}")
-    or text.contains("\u{2029}")
+  layout.is_one_line(line)
+    and (layout.uncommented(line).is_empty() or not entries_on(line).is_empty())
 }
 
 pub spec fn entries_on(line: [u8]) -> [Candidate] {
-  candidate = entry_in(uncommented(line)) else return []
+  candidate = entry_in(layout.uncommented(line)) else return []
   if is_allowed(candidate) { [candidate] } else { [] }
 }
 
 pub spec fn preferred_on(line: [u8]) -> [Candidate] {
-  if is_marked(uncommented(line)) { entries_on(line) } else { [] }
+  if is_marked(layout.uncommented(line)) { entries_on(line) } else { [] }
 }
 
 // A router could use this entry.
@@ -113,10 +77,10 @@ spec fn is_allowed_rp(rp: Address) -> Bool {
 
 // The line has this entry, with no mark.
 pub spec fn is_entry(line: [u8], candidate: Candidate) -> Bool {
-  is_one_line(line) and entries_on(line) == [candidate] and not is_marked(uncommented(line))
+  layout.is_one_line(line)
+    and entries_on(line) == [candidate]
+    and not is_marked(layout.uncommented(line))
 }
-
-pub spec fn uncommented(line: [u8]) -> [u8] { line.cut('#').0.trim() }
 
 // An entry is a range, the RP, and perhaps the mark.
 pub spec fn entry_in(content: [u8]) -> Candidate? {
@@ -159,7 +123,7 @@ pub fn add_line(edit table: Table, line: [u8], number: Int) {
   claim if succeeds { table.preferred == old table.preferred + preferred_on(line) }
   claim if fails bad { bad.number == number }
 
-  entry = (content_of(line) catch problem { fail BadLine { number, problem } }) else return
+  entry = (layout.content_of(line) catch problem { fail BadLine { number, problem } }) else return
   (candidate, is_preferred) = parse_entry(entry) catch problem { fail BadLine { number, problem } }
   if why_impossible(candidate) is some(problem) { fail BadLine { number, problem } }
   table.add(candidate, is_preferred)
@@ -172,31 +136,6 @@ pub inline fn why_impossible(candidate: Candidate) -> Problem? {
   if not candidate.range.is_multicast() { return :not_multicast }
   if not ranges.is_unicast(candidate.rp) { return :not_unicast }
   none
-}
-
-// Returns a line without its comment and the space around it, or none if nothing is left.
-pub fn content_of(line: [u8]) -> [u8]? {
-  claim succeeds == is_one_line(line)
-  claim if succeeds and result is some(content) { content == uncommented(line) }
-  claim if succeeds { (result is none) == uncommented(line).is_empty() }
-
-  if line.trim().has('\r') { fail Problem.lone_cr }
-  (start, rest) = line.cut('#')
-  if rest is some(comment) and hides_a_line(comment) { fail Problem.other_break }
-  content = start.trim()
-  if content.is_empty() { none } else { content }
-}
-
-fn hides_a_line(comment: [u8]) -> Bool {
-  claim result == has_other_break(comment)
-
-  // Few comments have a byte that could start one, and one pass is much quicker than five searches.
-  if comment.count(byte => byte is 0x0b | 0x0c | 0xc2 | 0xe2) == 0 { return false }
-  comment.has('\u{b}')
-    or comment.has('\u{c}')
-    or comment.contains("\u{85}")
-    or comment.contains("\u{2028}")
-    or comment.contains("\u{2029}")
 }
 
 pub fn parse_group(text: [u8]) -> Address {
@@ -304,7 +243,7 @@ pub proof fn entry_reads_back(candidate: Candidate, digits: [u8]) {
   range = first + "/" + digits
   prove every c in range { '.' <= c <= '9' }
   prove every c in rp { '.' <= c <= '9' }
-  prove uncommented(line) == line
+  prove layout.uncommented(line) == line
   two_words(range, rp)
   prove not first.has('/')
 }
@@ -325,7 +264,7 @@ pub proof fn marked_entry_reads_back(candidate: Candidate, digits: [u8]) {
   range = first + "/" + digits
   prove every c in range { '.' <= c <= '9' }
   prove every c in rp { '.' <= c <= '9' }
-  prove uncommented(line) == line
+  prove layout.uncommented(line) == line
   three_words(range, rp, "preferred")
   prove not first.has('/')
 }

@@ -5,7 +5,8 @@ import cores
 import io
 import system
 import tasks
-import ./notation { BadLine }
+import ./layout
+import ./problems { BadLine }
 
 // Smaller blocks save memory, but a file takes longer to write in smaller pieces.
 const usual_block_size = 256 << 10
@@ -121,9 +122,9 @@ fn Input.next(edit self) -> Block? {
   // Room that's never used costs nothing, whereas growing would leave the smaller lists behind.
   if block.output.buffer.is_empty() { block.output.buffer.reserve(4 * @block_size) }
   block.size = @read_lines(edit block.text)
-  if not @has_begun and block.text[..block.size].starts_with(notation.byte_order_mark) {
-    block.text.remove_range(0, notation.byte_order_mark.size)
-    block.size -= notation.byte_order_mark.size
+  if not @has_begun and block.text[..block.size].starts_with(layout.byte_order_mark) {
+    block.text.remove_range(0, layout.byte_order_mark.size)
+    block.size -= layout.byte_order_mark.size
   }
 
   @has_begun = true

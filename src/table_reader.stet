@@ -6,6 +6,7 @@ part proofs/table_reader
 
 import ./batch { capacity }
 import ./election { Candidate }
+import ./layout
 import ./lines { Lines, Rows, is_line, copy_is_faithful, line_is_next_part, starts_with_address }
 import ./notation
 import ./ranges { Address, PrefixLength, Range }
@@ -13,7 +14,7 @@ import ./rp_table { Table }
 
 pub fn parse_table(text: [u8]) -> Table {
   claim same as notation.parse_table
-  claim succeeds == every line in notation.lines_of(text) { notation.is_good_line(line) }
+  claim succeeds == every line in layout.lines_of(text) { notation.is_good_line(line) }
   claim if succeeds {
     notation.is_table(text, result) and notation.are_allowed(result.entries)
   }
@@ -21,10 +22,10 @@ pub fn parse_table(text: [u8]) -> Table {
   claim never panics
   claim terminates
 
-  body = text.strip_prefix(notation.byte_order_mark) else text
+  body = text.strip_prefix(layout.byte_order_mark) else text
   var table = Table.new(), lines = Lines.new(), lines_before = 0
   var shortcut = Shortcut {}
-  spec all = notation.lines_of(text)
+  spec all = layout.lines_of(text)
   prove all == body.parts('\n')
   while lines.advance(body) {
     invariant 0 <= lines_before <= lines.end() <= body.size and lines_before < all.size

@@ -1,6 +1,6 @@
 import sim
 import ./helpers { made_allowed }
-import ./notation { BadLine }
+import ./problems { BadLine, Problem }
 
 type Outcome = accepted(Table) | refused(BadLine)
 
@@ -31,7 +31,7 @@ test "generated tables are read as the plain parser reads them" (count: u8) {
   text = List.filled_by(count, _ => any_line(made_allowed(any_entry()))).join("\n")
   trace(text)
   _ = parse_table(text)  // If it were refused, the later lines wouldn't be compared.
-  expect_plain_table("{sim.one_of(["", notation.byte_order_mark])}{text}{sim.one_of(["", "\n"])}")
+  expect_plain_table("{sim.one_of(["", layout.byte_order_mark])}{text}{sim.one_of(["", "\n"])}")
 }
 
 test "the two agree on any entry, wherever it stands among allowed ones" (entry: Candidate) {
@@ -54,9 +54,9 @@ test "the two agree whichever byte is changed" {
 test "a bad line has its number in the whole table" {
   before = each(0, capacity - 1, capacity, 600)
   (line, problem) = each(
-    ("239.1.0.0/8 10.0.0.1", notation.Problem.stray_bits),
-    ("139.1.0.0/16 10.0.0.1", notation.Problem.not_multicast),
-    ("239.1.0.0/16 0.0.0.0", notation.Problem.not_unicast),
+    ("239.1.0.0/8 10.0.0.1", Problem.stray_bits),
+    ("139.1.0.0/16 10.0.0.1", Problem.not_multicast),
+    ("239.1.0.0/16 0.0.0.0", Problem.not_unicast),
   )
 
   after = each("", "\n", "\r\n", " # a note\n", "\noops\n", "\n0.0.0.0/0 0.0.0.0\n")
