@@ -1,6 +1,7 @@
 // Turns lines of groups into lines of answers.
 part proofs/answers
 
+import ./answer_format
 import ./batch { Batch, Finder, no_range }
 import ./layout
 import ./lines { Lines, Rows, copy_is_faithful, is_line, starts_with_address }
@@ -75,7 +76,7 @@ spec fn groups_on(all: [[u8]]) -> [Address] {
 }
 
 spec fn answers_to(groups: [Address], finder: any Finder) -> [u8] {
-  groups.flat_map(group => notation.line_for(group, finder.answer_for(group)) + "\n")
+  groups.flat_map(group => answer_format.line_for(group, finder.answer_for(group)) + "\n")
 }
 
 // Puts the lines' groups in the batch, and their text in the rows. It stops at a bad line, and

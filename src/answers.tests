@@ -31,7 +31,7 @@ fn plain_answer_lines(text: [u8], edit output: List<u8>) -> Int {
       fail BadLine { number: index + 1, problem }
     }
 
-    output.extend("{notation.answer_line(group, made_up_answer(group))}\n")
+    output.extend("{answer_format.answer_line(group, made_up_answer(group))}\n")
   }
 
   all.size

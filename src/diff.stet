@@ -4,10 +4,10 @@ part proofs/diff
 import cores
 import io
 import parallel
+import ./answer_format
 import ./comparison {
   Change, Comparison, Move, block_count, block_start, moves_are_exact, moves_are_joined,
 }
-import ./election { Candidate }
 import ./notation
 import ./ranges { Address }
 import ./stream
@@ -187,7 +187,7 @@ fn Tally.text(self) -> Text {
 fn change_text(change: Change) -> Text {
   claim result == spelled(change)
 
-  "{notation.answer_text(change.old_answer)} -> {notation.answer_text(change.new_answer)}"
+  "{answer_format.answer_text(change.old_answer)} -> {answer_format.answer_text(change.new_answer)}"
 }
 
 fn Totals.of(moves: [Move]) -> Totals {
@@ -263,5 +263,5 @@ spec fn last_line(totals: Totals, compared: Int) -> [u8] {
 }
 
 spec fn spelled(change: Change) -> [u8] {
-  notation.spelled(change.old_answer) + " -> " + notation.spelled(change.new_answer)
+  answer_format.spelled(change.old_answer) + " -> " + answer_format.spelled(change.new_answer)
 }

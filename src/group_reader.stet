@@ -5,6 +5,7 @@ import ./layout
 import ./notation
 import ./problems { BadLine, Problem }
 import ./ranges { Range }
+import ./table_format
 
 // Returns a range for each line that names any multicast groups. A single group is a /32.
 pub fn parse_groups(text: [u8]) -> List<Range> {
@@ -39,7 +40,7 @@ spec fn has_ranges(lines: [[u8]], found: [Range]) -> Bool {
 }
 
 pub spec fn are_multicast(found: [Range]) -> Bool {
-  every range in found { notation.is_allowed_range(range) }
+  every range in found { table_format.is_allowed_range(range) }
 }
 
 // A line has any one address, or a range that a table would allow, or just space and a comment.
@@ -56,7 +57,7 @@ spec fn ranges_on(line: [u8]) -> [Range] {
   }
 
   range = notation.range_in(content) else return []
-  if notation.is_allowed_range(range) { [range] } else { [] }
+  if table_format.is_allowed_range(range) { [range] } else { [] }
 }
 
 fn parse_line(line: [u8]) -> Range? {
@@ -72,7 +73,7 @@ fn parse_line(line: [u8]) -> Range? {
 
     // These two save the prover a long search.
     prove notation.address_in(content) is none
-    prove range.is_multicast() == notation.is_allowed_range(range)
+    prove range.is_multicast() == table_format.is_allowed_range(range)
     if not range.is_multicast() { fail Problem.not_multicast }
     return range
   }

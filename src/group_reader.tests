@@ -1,3 +1,5 @@
+import ./table_model
+
 fn problem_with(line: Str) -> Problem? {
   _ = parse_groups(line) catch bad { return bad.problem }
   none
@@ -34,7 +36,7 @@ test "a range is refused just as it would be in a table" {
   )
 
   problem = problem_with(range) else panic("it should have failed")
-  expect notation.parse_table("{range} 10.0.0.1") fails BadLine { number: 1, problem }
+  expect table_model.parse_slowly("{range} 10.0.0.1") fails BadLine { number: 1, problem }
 }
 
 test "a line has just one group or range" {

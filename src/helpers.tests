@@ -1,14 +1,16 @@
 import ./batch { Batch, no_range }
 import ./election { Candidate }
-import ./notation
 import ./ranges { Address, Range }
+import ./table_model
 
 pub fn set_answer(edit batch: Batch, at: Size, answer: Candidate?) {
   batch.lengths[at] = answer?.range.length else no_range
   batch.rps[at] = answer?.rp else 0
 }
 
-pub fn candidates_in(text: Str) -> List<Candidate> { notation.parse_table(text).into_candidates() }
+pub fn candidates_in(text: Str) -> List<Candidate> {
+  table_model.parse_slowly(text).into_candidates()
+}
 
 // Changes only what a table mayn't have, so every allowed entry can come out.
 pub fn made_allowed(entry: Candidate) -> Candidate {

@@ -6,6 +6,7 @@
 // or input that's refused or can't be read, and with 101 if output was lost.
 import cli
 import io
+import ./answer_format
 import ./answers
 import ./batch { Batch, Finder }
 import ./batch_scan { Columns }
@@ -20,6 +21,7 @@ import ./problems { BadLine, Problem }
 import ./ranges { Address, Range, multicast }
 import ./rp_set { RpSet }
 import ./stream
+import ./table_format
 import ./table_reader
 
 // Finds the rendezvous point (RP) that serves a multicast group. Each line of TABLE is a range and
@@ -68,12 +70,12 @@ fn load(table: Path, source: Source) -> List<Candidate> {
   claim if succeeds {
     any io.read(from, _) returned text {
       any table_reader.parse_table(_) returned parsed {
-        from == table and notation.is_table(text, parsed) and result == parsed.into_candidates()
+        from == table and table_format.is_table(text, parsed) and result == parsed.into_candidates()
       }
     }
   }
 
-  claim if succeeds { notation.are_allowed(result) }
+  claim if succeeds { table_format.are_allowed(result) }
 
   text = io.read(table)
   parsed = table_reader.parse_table(text) catch bad { fail Failure.bad_line(source, bad) }
@@ -123,7 +125,7 @@ fn answer_operands(operands: [Text], finder: any Finder) {
   claim before stream.print(line) {
     any operand in operands {
       notation.address_in(operand) is some(group)
-        and line == notation.line_for(group, finder.answer_for(group)) + "\n"
+        and line == answer_format.line_for(group, finder.answer_for(group)) + "\n"
     }
   }
 
@@ -131,12 +133,12 @@ fn answer_operands(operands: [Text], finder: any Finder) {
     group = notation.parse_group(operand) catch _ { fail Failure.bad_operand(operand) }
     var batch = Batch.of([group])
     finder.find(edit batch)
-    stream.print("{notation.answer_line(group, batch.answer(0))}\n")
+    stream.print("{answer_format.answer_line(group, batch.answer(0))}\n")
   }
 }
 
 fn lookup(take candidates: List<Candidate>, operands: [Text], options: LookupOptions) {
-  proved require notation.are_allowed(candidates)
+  proved require table_format.are_allowed(candidates)
 
   // Whichever way is chosen, it has the plain scan's answers for this table.
   claim before answer_groups<RpSet>(_, set) { agrees_with_scan(set, old candidates) }
@@ -256,8 +258,8 @@ fn Failure.message(self) -> LogLine {
 
 fn disagreement_message(found: bench.Disagreement) -> LogLine {
   group = notation.address_text(found.group)
-  by_trie = notation.answer_text(found.by_trie)
-  by_scan = notation.answer_text(found.by_scan)
+  by_trie = answer_format.answer_text(found.by_trie)
+  by_scan = answer_format.answer_text(found.by_scan)
   "for {group}, the trie answers {by_trie} but the scan answers {by_scan}"
 }
 

@@ -1,13 +1,13 @@
-// Writes a batch's answers just as notation.answer_line would, but with no branches.
+// Writes a batch's answers just as answer_format.answer_line would, but with no branches.
 //
 // Vector code works out three digits for every octet. One shuffle for each address then drops the
 // leading zeros, and puts in the dots.
 part proofs/printer
 
 import cpu/simd512
+import ./answer_format
 import ./batch { Batch, capacity, no_range }
 import ./lines { Rows, Width, row_size }
-import ./notation
 import ./ranges { Address, PrefixLength, Range }
 import ./stream { Output }
 
@@ -120,7 +120,7 @@ pub spec fn lines_for(batch: Batch, count: Int) -> [u8] {
 
   if count <= 0 { return [] }
   lines_for(batch, count - 1)
-    + notation.line_for(batch.groups[count - 1], batch.answer(Size(count - 1)))
+    + answer_format.line_for(batch.groups[count - 1], batch.answer(Size(count - 1)))
     + "\n"
 }
 
@@ -133,7 +133,7 @@ inline fn Printer.write_line(self, batch: Batch, groups: Rows, at: Size, edit li
   proved require @rp_digits.holds(at, batch.rps[at], batch.lengths[at])
   proved require @first_digits.holds(at, @firsts[at], batch.lengths[at])
   claim result <= line_room
-    and line[..result] == notation.line_for(batch.groups[at], batch.answer(at)) + "\n"
+    and line[..result] == answer_format.line_for(batch.groups[at], batch.answer(at)) + "\n"
 
   spec length = batch.lengths[at]
   line[..row_size].copy_from(groups.text[at * row_size..][..row_size])

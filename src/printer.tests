@@ -1,7 +1,6 @@
-import ./helpers { set_answer }
 import ./election { Candidate }
+import ./helpers { set_answer }
 import ./notation
-import ./ranges { PrefixLength, Range }
 
 // Each group is answered by the range of this length around it, and this RP.
 fn expect_plain_lines(answers: [(Address, PrefixLength?, Address)]) {
@@ -12,7 +11,7 @@ fn expect_plain_lines(answers: [(Address, PrefixLength?, Address)]) {
     text = notation.address_text(group)
     rows.set(at, text, 0)
     rows.widths[at] = u8(text.size)
-    expected.add("{notation.answer_line(group, answer)}\n")
+    expected.add("{answer_format.answer_line(group, answer)}\n")
   }
 
   var printer = Printer.new(), output = Output.new()
@@ -20,7 +19,7 @@ fn expect_plain_lines(answers: [(Address, PrefixLength?, Address)]) {
   expect output.bytes().utf8_lossy() == expected
 }
 
-test "answers are printed as notation prints them" (
+test "answers are printed as answer_format prints them" (
   answers: List<(Address, PrefixLength?, Address)>,
 ) {
   expect_plain_lines(answers.first_items(capacity))

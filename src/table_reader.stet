@@ -1,5 +1,5 @@
-// Reads a table just as notation.parse_table does, but takes a shortcut for each line that's only a
-// range, a space and an RP.
+// Reads a table for every command. It takes a shortcut for each line that's only a range, a space
+// and an RP, and leaves the others to table_format.stet.
 must not panic
 
 part proofs/table_reader
@@ -8,15 +8,17 @@ import ./batch { capacity }
 import ./election { Candidate }
 import ./layout
 import ./lines { Lines, Rows, is_line, copy_is_faithful, line_is_next_part, starts_with_address }
-import ./notation
 import ./ranges { Address, PrefixLength, Range }
 import ./rp_table { Table }
+import ./table_format
+import ./table_model
 
+// One bad line refuses the whole table. A router that skipped it would disagree with the others.
 pub fn parse_table(text: [u8]) -> Table {
-  claim same as notation.parse_table
-  claim succeeds == every line in layout.lines_of(text) { notation.is_good_line(line) }
+  claim same as table_model.parse_slowly
+  claim succeeds == every line in layout.lines_of(text) { table_format.is_good_line(line) }
   claim if succeeds {
-    notation.is_table(text, result) and notation.are_allowed(result.entries)
+    table_format.is_table(text, result) and table_format.are_allowed(result.entries)
   }
 
   claim never panics
@@ -30,8 +32,8 @@ pub fn parse_table(text: [u8]) -> Table {
   while lines.advance(body) {
     invariant 0 <= lines_before <= lines.end() <= body.size and lines_before < all.size
     invariant body[lines.end()..].parts('\n') == all[lines_before..]
-    invariant table == notation.parse_table.after(lines_before).table
-    invariant notation.has_entries(all[..lines_before], table)
+    invariant table == table_model.parse_slowly.after(lines_before).table
+    invariant table_format.has_entries(all[..lines_before], table)
 
     shortcut.read(body, lines)
     for line in 0..lines.count {
@@ -39,15 +41,15 @@ pub fn parse_table(text: [u8]) -> Table {
 
       invariant number <= lines.start(line) <= body.size and number < all.size
       invariant body[lines.start(line)..].parts('\n') == all[number..]
-      invariant table == notation.parse_table.after(number).table
-      invariant notation.has_entries(all[..number], table)
+      invariant table == table_model.parse_slowly.after(number).table
+      invariant table_format.has_entries(all[..number], table)
 
       proof line_is_next_part(body, lines.start(line), lines.start(line + 1), all, number)
       if shortcut.entry(line) is some(candidate) {
-        prove notation.is_entry(all[number], candidate)
+        prove table_format.is_entry(all[number], candidate)
         table.add(candidate)
       } else {
-        notation.add_line(edit table, lines.get(body, line), lines_before + line + 1)
+        table_format.add_line(edit table, lines.get(body, line), lines_before + line + 1)
       }
     }
 
@@ -56,7 +58,7 @@ pub fn parse_table(text: [u8]) -> Table {
 
   proof parts_one(body[lines.start(0)..], '\n')
   prove all.size == lines_before + 1 and all[lines_before] == body[lines.start(0)..]
-  notation.add_line(edit table, body[lines.start(0)..], lines_before + 1)
+  table_format.add_line(edit table, body[lines.start(0)..], lines_before + 1)
   table
 }
 
@@ -72,7 +74,7 @@ type Shortcut {
 inline fn Shortcut.read(edit self, text: [u8], lines: Lines) {
   proved require lines.are_in(text)
   claim every line in 0..lines.count {
-    if @entry(line) is some(candidate) { notation.is_entry(lines.get(text, line), candidate) }
+    if @entry(line) is some(candidate) { table_format.is_entry(lines.get(text, line), candidate) }
   }
 
   for line in 0..lines.count {
@@ -99,7 +101,7 @@ inline fn Shortcut.read(edit self, text: [u8], lines: Lines) {
   spec unparsed = self
   @rp_rows.parse(lines.count, '\n', edit @rps)
   prove every n in 0..lines.count {
-    if @entry(n) is some(candidate) { notation.is_entry(lines.get(text, n), candidate) }
+    if @entry(n) is some(candidate) { table_format.is_entry(lines.get(text, n), candidate) }
   } by {
     if @entry(n) is some(candidate) {
       length_at = lines.start(n) + @range_rows.widths[n] + 1
@@ -123,7 +125,7 @@ inline fn Shortcut.entry(self, line: Size) -> Candidate? {
 
   if @range_rows.widths[line] == 0 or @rp_rows.widths[line] == 0 { return none }
   candidate = Candidate { range: try range_at(@firsts[line], @lengths[line]), rp: @rps[line] }
-  if notation.why_impossible(candidate) is none { candidate } else { none }
+  if table_format.why_impossible(candidate) is none { candidate } else { none }
 }
 
 // If the word's bytes start with one or two digits and a space, this returns the number, and the

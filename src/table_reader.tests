@@ -1,12 +1,13 @@
 import sim
 import ./helpers { made_allowed }
+import ./notation
 import ./problems { BadLine, Problem }
 
 type Outcome = accepted(Table) | refused(BadLine)
 
 fn expect_plain_table(text: Str) {
   expect (Outcome.accepted(parse_table(text)) catch bad { :refused(bad) })
-    == (Outcome.accepted(notation.parse_table(text)) catch bad { :refused(bad) })
+    == (Outcome.accepted(table_model.parse_slowly(text)) catch bad { :refused(bad) })
 }
 
 fn any_entry() -> Candidate {

@@ -1,6 +1,8 @@
 // Why a line that the shortcut accepts has the entry that the plain parser would find.
 part of table_reader
 
+import ../table_format
+
 spec fn length_in(text: [u8], at: Int) -> (u8, Size) {
   read_length(if 0 <= at and at + 4 <= text.size { text.load_le32(at) } else { 0 })
 }
@@ -39,12 +41,12 @@ proof fn usual_line_has_entry(
   require is_line(text, start, end), length == candidate.range.length, 0 <= rp_at <= text.size
   require starts_with_address(text[start..], candidate.range.first, length_at - 1 - start, '/')
   require starts_with_address(text[rp_at..], candidate.rp, rp_end - rp_at, '\n')
-  require notation.is_allowed(candidate)
+  require table_format.is_allowed(candidate)
 
-  claim notation.is_entry(text[start..end - 1], candidate)
+  claim table_format.is_entry(text[start..end - 1], candidate)
 
   length_is_spelled(text, length_at)
   digits = text[length_at..rp_at - 1]
-  notation.entry_reads_back(candidate, digits)
+  table_format.entry_reads_back(candidate, digits)
   prove text[start..rp_end] == text[start..length_at - 1] + "/" + digits + " " + text[rp_at..rp_end]
 }
