@@ -47,6 +47,6 @@ proof fn usual_line_has_entry(
 
   length_is_spelled(text, length_at)
   digits = text[length_at..rp_at - 1]
-  table_format.entry_reads_back(candidate, digits)
+  table_format.entry_reads_back(candidate, digits, is_preferred: false)
   prove text[start..rp_end] == text[start..length_at - 1] + "/" + digits + " " + text[rp_at..rp_end]
 }
