@@ -6,10 +6,10 @@ import ./batch { Batch, Finder, no_range }
 import ./layout
 import ./lines { Lines, Rows, copy_is_faithful, is_line, starts_with_address }
 import ./notation
+import ./output { Output }
 import ./printer { Printer }
 import ./problems { BadLine }
 import ./ranges { Address }
-import ./stream { Output }
 
 // Adds the answer for each line of the text to `output`, as far as the first bad one, and returns
 // the number of lines. The text ends with LF.

@@ -9,8 +9,8 @@ import ./comparison {
   Change, Comparison, Move, block_count, block_start, moves_are_exact, moves_are_joined,
 }
 import ./notation
+import ./output
 import ./ranges { Address }
-import ./stream
 
 // The cores share this many blocks at a time, which bounds the memory.
 const round_size = 32
@@ -35,8 +35,8 @@ pub fn print_report(comparison: Comparison) -> Totals {
   }
 
   (tally, totals) = summarize(comparison)
-  stream.print(tally.text())
-  stream.print(totals.text(comparison.group_count()))
+  output.print(tally.text())
+  output.print(totals.text(comparison.group_count()))
   totals
 }
 
@@ -86,7 +86,7 @@ fn summarize_block(comparison: Comparison, number: Int) -> (Tally, Totals) {
 // Prints a line for each group that moves, and then the totals.
 pub fn print_list(comparison: Comparison) -> Totals {
   // A fold prints while it works, and stays only a few blocks ahead of a slow reader.
-  cores.at_most(stream.max_cores)
+  cores.at_most(output.max_cores)
   totals = cores.fold(
     List.filled_by(block_count, number => number),
     :in_order,
@@ -94,12 +94,12 @@ pub fn print_list(comparison: Comparison) -> Totals {
     number => list_block(comparison, number),
     (edit so_far, take part) => {
       (text, subtotals) = part
-      if not text.is_empty() { stream.print(text) }
+      if not text.is_empty() { output.print(text) }
       so_far = so_far.plus(subtotals)
     },
   )
 
-  stream.print(totals.text(comparison.group_count()))
+  output.print(totals.text(comparison.group_count()))
   totals
 }
 

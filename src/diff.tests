@@ -35,9 +35,9 @@ test "the cores keep the list in order however they take turns" {
 test "a failed write is reported, and the totals don't follow it" {
   Stdout.write_unbuffered.answer_next(:failed(:full))
   if each(false, true) {
-    expect print_list(scattered()) fails stream.LostOutput { .. }
+    expect print_list(scattered()) fails output.LostOutput { .. }
   } else {
-    expect print_report(scattered()) fails stream.LostOutput { .. }
+    expect print_report(scattered()) fails output.LostOutput { .. }
   }
 
   expect Stdout.out.is_empty()

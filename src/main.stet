@@ -17,6 +17,7 @@ import ./election { Candidate }
 import ./group_reader
 import ./group_set { is_in_ranges }
 import ./notation
+import ./output
 import ./problems { BadLine, Problem }
 import ./ranges { Address, Range, multicast }
 import ./rp_set { RpSet }
@@ -122,7 +123,7 @@ spec fn have_same_answers(a: any Finder, b: any Finder) -> Bool {
 }
 
 fn answer_operands(operands: [Text], finder: any Finder) {
-  claim before stream.print(line) {
+  claim before output.print(line) {
     any operand in operands {
       notation.address_in(operand) is some(group)
         and line == answer_format.line_for(group, finder.answer_for(group)) + "\n"
@@ -133,7 +134,7 @@ fn answer_operands(operands: [Text], finder: any Finder) {
     group = notation.parse_group(operand) catch _ { fail Failure.bad_operand(operand) }
     var batch = Batch.of([group])
     finder.find(edit batch)
-    stream.print("{answer_format.answer_line(group, batch.answer(0))}\n")
+    output.print("{answer_format.answer_line(group, batch.answer(0))}\n")
   }
 }
 
@@ -159,7 +160,7 @@ fn run_bench(entries: [Candidate], options: BenchOptions) {
   // Repeats would slow only the scan. The rest stay in the table's order.
   candidates = Set.of(entries).keys()
   results = bench.run(RpSet.new(candidates), candidates, options.groups, options.seed)
-  stream.print("""
+  output.print("""
     candidates:  {candidates.size.with_commas()}
     groups:      {Int(options.groups).with_commas()}
     with an RP:  {results.served.with_commas()}
@@ -282,8 +283,8 @@ fn main() -> u8 {
       Failure(failure) => io.report(2, "rp-lookup: {failure.message()}")
       io.Error(reason) => io.report(2, "rp-lookup: {reason}")
       // A reader that has had enough, such as `head`, ends this quietly, as it would a C program.
-      stream.LostOutput(lost) if lost.cause.reason is :closed => 141
-      stream.LostOutput(lost) => io.report(101, "rp-lookup: output was lost: {lost.cause}")
+      output.LostOutput(lost) if lost.cause.reason is :closed => 141
+      output.LostOutput(lost) => io.report(101, "rp-lookup: output was lost: {lost.cause}")
     }
   }
 }

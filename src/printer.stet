@@ -8,8 +8,8 @@ import cpu/simd512
 import ./answer_format
 import ./batch { Batch, capacity, no_range }
 import ./lines { Rows, Width, row_size }
+import ./output { Output }
 import ./ranges { Address, PrefixLength, Range }
-import ./stream { Output }
 
 // A line has at most 51 bytes, and whole rows are stored even where less is needed.
 const line_room = 64

@@ -6,31 +6,14 @@ import io
 import system
 import tasks
 import ./layout
+import ./output { Output }
 import ./problems { BadLine }
 
 // Smaller blocks save memory, but a file takes longer to write in smaller pieces.
 const usual_block_size = 256 << 10
 
-// One core reads and one writes at a time, so more cores than this would only wait for them.
-pub const max_cores = 8
-
 // `text` starts with `size` bytes of whole lines, and `output` has what they were turned into.
 type Block { text: List<u8> = [], size: Size = 0, output: Output = Output.new() }
-
-// Bytes to print, which can be written in place. The list keeps its length from block to block, so
-// that it needn't be cleared again.
-pub type Output { buffer: List<u8> = [], size: Size = 0 } where size <= buffer.size
-
-pub fn Output.new() -> Output { Output {} }
-
-pub fn Output.bytes(self) -> [u8] { @buffer[..@size] }
-
-// Calls `write` with this much room after the bytes so far, and keeps as many as it returns.
-pub inline fn Output.add(edit self, room: Size, write: fn(edit [u8]) -> Size) {
-  @buffer.grow_to(@size + room, 0)
-  written = write(edit @buffer[@size..@size + room])
-  @size += written
-}
 
 // The same few blocks go round and round, which bounds the memory and keeps it in the cache.
 locked port Spares = SpareBlocks { take_one, give_back }
@@ -56,13 +39,6 @@ type Input {
 
 type Outcome = lines(Int) | stopped(BadLine)
 
-pub data LostOutput { cause: io.Error }
-
-// Writes at once, since whoever sends the input may be waiting for this before they send more.
-pub fn print(bytes: [u8]) {
-  io.write_stdout(bytes) catch cause { fail LostOutput { cause } }
-}
-
 // Calls `convert` with runs of whole lines, each of which ends with LF, and prints what it adds to
 // the output, in order. It returns how many lines it was given. If it fails, what it has added is
 // the last that's printed, and this fails with the line's number in the whole input.
@@ -72,7 +48,7 @@ pub fn convert_lines(
 ) {
   require block_size > 0
 
-  cores.at_most(max_cores)
+  cores.at_most(output.max_cores)
 
   // The extra block keeps every core busy while a finished one waits for its turn.
   with Spares = SpareBlocks { blocks: List.filled(cores.count() + 1, Block {}) } {
@@ -105,8 +81,8 @@ fn line_total(before: Int, more: Int) -> Int {
 }
 
 fn print_block(take block: Block) {
-  print(block.output.bytes())
-  block.output.size = 0
+  output.print(block.output.bytes())
+  block.output.clear()
   Spares.give_back(block)
 }
 
@@ -120,7 +96,7 @@ fn Input.next(edit self) -> Block? {
   var block = take spare
 
   // Room that's never used costs nothing, whereas growing would leave the smaller lists behind.
-  if block.output.buffer.is_empty() { block.output.buffer.reserve(4 * @block_size) }
+  block.output.reserve_if_new(4 * @block_size)
   block.size = @read_lines(edit block.text)
   if not @has_begun and block.text[..block.size].starts_with(layout.byte_order_mark) {
     block.text.remove_range(0, layout.byte_order_mark.size)

@@ -1,5 +1,6 @@
 import sim
 import system { FakeStdin, FakeStdout }
+import ./output { LostOutput }
 
 with Stdin = FakeStdin.new([]), Stdout, Console = FakeStdout.new()
 
