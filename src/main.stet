@@ -16,14 +16,14 @@ import ./diff
 import ./election { Candidate }
 import ./group_reader
 import ./group_set { is_in_ranges }
+import ./loading { load_candidates, load_groups }
 import ./notation
 import ./output
-import ./problems { BadLine, Problem }
+import ./problems { BadLine, Refusal }
 import ./ranges { Address, Range, multicast }
 import ./rp_set { RpSet }
 import ./stream
 import ./table_format
-import ./table_reader
 
 // Finds the rendezvous point (RP) that serves a multicast group. Each line of TABLE is a range and
 // a candidate RP, as in `239.1.0.0/16 10.0.0.1`. Add `preferred` after the RP to have the
@@ -55,47 +55,6 @@ type GroupCount = u32 where it >= 1
 Command is cli.Cli
 DiffOptions is cli.Cli { only as "--only FILE" }
 
-// What a message calls each thing that has lines.
-table Source | title: LogLine {
-  sole_table | "the table"
-  old_table  | "the old table"
-  new_table  | "the new table"
-  groups     | "the groups"
-  input      | "the input"
-}
-
-type Failure = bad_line(Source, BadLine) | bad_operand(Text) | no_groups
-
-// Returns the table's candidates, which leave out its standbys.
-fn load(table: Path, source: Source) -> List<Candidate> {
-  claim if succeeds {
-    any io.read(from, _) returned text {
-      any table_reader.parse_table(_) returned parsed {
-        from == table and table_format.is_table(text, parsed) and result == parsed.into_candidates()
-      }
-    }
-  }
-
-  claim if succeeds { table_format.are_allowed(result) }
-
-  text = io.read(table)
-  parsed = table_reader.parse_table(text) catch bad { fail Failure.bad_line(source, bad) }
-  parsed.into_candidates()
-}
-
-fn load_groups(file: Path) -> List<Range> {
-  claim if succeeds {
-    any io.read(from, _) returned text { from == file and group_reader.is_group_file(text, result) }
-  }
-
-  claim if succeeds { group_reader.are_multicast(result) and not result.is_empty() }
-
-  text = io.read(file)
-  found = group_reader.parse_groups(text) catch bad { fail Failure.bad_line(:groups, bad) }
-  if found.is_empty() { fail Failure.no_groups }
-  found
-}
-
 // Prints the answer for each operand, or if there are none, for each line of standard input.
 fn answer_groups<F: Finder>(operands: [Text], finder: F) {
   proved require every group: Address { is_routable(group, finder.answer_for(group)) }
@@ -106,7 +65,7 @@ fn answer_groups<F: Finder>(operands: [Text], finder: F) {
   stream.convert_lines((text, edit output) => {
     answers.answer_lines(text, edit output, finder)
   }) catch BadLine(bad) {
-    fail Failure.bad_line(:input, bad)
+    fail Refusal.bad_line(:input, bad)
   }
 }
 
@@ -131,7 +90,7 @@ fn answer_operands(operands: [Text], finder: any Finder) {
   }
 
   for operand in operands {
-    group = notation.parse_group(operand) catch _ { fail Failure.bad_operand(operand) }
+    group = notation.parse_group(operand) catch _ { fail Refusal.bad_operand(operand) }
     var batch = Batch.of([group])
     finder.find(edit batch)
     output.print("{answer_format.answer_line(group, batch.answer(0))}\n")
@@ -175,14 +134,14 @@ fn run_bench(entries: [Candidate], options: BenchOptions) {
 fn run_diff(old_file: Path, new_file: Path, options: DiffOptions) -> Bool {
   // What's compared is the files, just as they were read, or without one, all of 224.0.0.0/4.
   claim before show_moves(old_table, new_table, only, list) {
-    load(table: old_file) returned old_table
-      and load(table: new_file) returned new_table
+    load_candidates(table: old_file) returned old_table
+      and load_candidates(table: new_file) returned new_table
       and list == options.list
       and if options.only is none { only == [multicast] } else { load_groups returned only }
   }
 
-  old_table = load(old_file, :old_table)
-  new_table = load(new_file, :new_table)
+  old_table = load_candidates(old_file, :old_table)
+  new_table = load_candidates(new_file, :new_table)
   only: List<Range> = if options.only is some(file) {
     load_groups(file.path())
   } else {
@@ -236,25 +195,18 @@ fn run(command: Command) -> u8 {
   claim never uses Stdout except [io.write_stdout]
 
   // Groups are looked up in the whole table, just as it was read.
-  claim before lookup(candidates, _, _) { load returned candidates }
+  claim before lookup(candidates, _, _) { load_candidates returned candidates }
 
   match command {
-    :lookup(table, groups, options) => lookup(load(table.path(), :sole_table), groups, options)
-    :bench(table, options) => run_bench(load(table.path(), :sole_table), options)
+    :lookup(table, groups, options) =>
+      lookup(load_candidates(table.path(), :sole_table), groups, options)
+    :bench(table, options) => run_bench(load_candidates(table.path(), :sole_table), options)
     :diff(old_file, new_file, options) => {
       if run_diff(old_file.path(), new_file.path(), options) { return 1 }
     }
   }
 
   0
-}
-
-fn Failure.message(self) -> LogLine {
-  match self {
-    :bad_line(source, bad) => "line {bad.number} of {source.title}: {bad.problem.message}"
-    :bad_operand(text) => "{text}: {Problem.bad_group.message}"
-    :no_groups => "the file of groups has no multicast group, so there's nothing to compare"
-  }
 }
 
 fn disagreement_message(found: bench.Disagreement) -> LogLine {
@@ -280,7 +232,7 @@ fn main() -> u8 {
   run(command) catch e {
     match e {
       bench.Disagreement(found) => io.report(1, "rp-lookup: {disagreement_message(found)}")
-      Failure(failure) => io.report(2, "rp-lookup: {failure.message()}")
+      Refusal(refusal) => io.report(2, "rp-lookup: {refusal.message()}")
       io.Error(reason) => io.report(2, "rp-lookup: {reason}")
       // A reader that has had enough, such as `head`, ends this quietly, as it would a C program.
       output.LostOutput(lost) if lost.cause.reason is :closed => 141

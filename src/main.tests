@@ -1,5 +1,6 @@
 // These tests run the real main on a simulated machine.
 import server/scenarios { CommandResult, becomes_true, run_command, start_command }
+import ./problems { Problem }
 
 const table_text = """
   239.0.0.0/8  10.0.0.9

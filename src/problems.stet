@@ -17,3 +17,22 @@ pub table Problem | message: LogLine {
 }
 
 pub data BadLine { number: Int, problem: Problem }
+
+// What a message calls each thing that has lines.
+pub table Source | title: LogLine {
+  sole_table     | "the table"
+  old_table      | "the old table"
+  new_table      | "the new table"
+  groups         | "the groups"
+  input          | "the input"
+}
+
+pub type Refusal = bad_line(Source, BadLine) | bad_operand(Text) | no_groups
+
+pub fn Refusal.message(self) -> LogLine {
+  match self {
+    :bad_line(source, bad) => "line {bad.number} of {source.title}: {bad.problem.message}"
+    :bad_operand(text) => "{text}: {Problem.bad_group.message}"
+    :no_groups => "the file of groups has no multicast group, so there's nothing to compare"
+  }
+}
