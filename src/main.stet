@@ -7,9 +7,6 @@
 import cli
 import io
 import ./answer_format
-import ./answers
-import ./batch { Batch, Finder }
-import ./batch_scan { Columns }
 import ./bench
 import ./comparison { Comparison, Move, moves_are_exact }
 import ./diff
@@ -17,28 +14,23 @@ import ./election { Candidate }
 import ./group_reader
 import ./group_set { is_in_ranges }
 import ./loading { load_candidates, load_groups }
+import ./lookup_command
 import ./notation
 import ./output
-import ./problems { BadLine, Refusal }
+import ./problems { Refusal }
 import ./ranges { Address, Range, multicast }
 import ./rp_set { RpSet }
-import ./stream
-import ./table_format
 
 // Finds the rendezvous point (RP) that serves a multicast group. Each line of TABLE is a range and
 // a candidate RP, as in `239.1.0.0/16 10.0.0.1`. Add `preferred` after the RP to have the
 // unmarked entries of that range stand by.
 type Command =
   // print the RP of each group, or of each line of standard input
-  | lookup(table: cli.File, groups: List<Text>, LookupOptions)
+  | lookup(table: cli.File, groups: List<Text>, lookup_command.Options)
   // check that the trie and the scan agree on random groups, and time them
   | bench(table: cli.File, BenchOptions)
   // show which groups get a different RP, and exit with 1 if any do
   | diff(old: cli.File, new: cli.File, DiffOptions)
-
-data LookupOptions {
-  scan: Bool,  // use the linear scan in place of the trie
-}
 
 data BenchOptions {
   groups: GroupCount = 2_000_000,  // how many groups to look up
@@ -54,66 +46,6 @@ type GroupCount = u32 where it >= 1
 
 Command is cli.Cli
 DiffOptions is cli.Cli { only as "--only FILE" }
-
-// Prints the answer for each operand, or if there are none, for each line of standard input.
-fn answer_groups<F: Finder>(operands: [Text], finder: F) {
-  proved require every group: Address { is_routable(group, finder.answer_for(group)) }
-  claim before answer_operands<F>(_, used) { have_same_answers(used, finder) }
-  claim before answers.answer_lines<F>(_, _, used) { have_same_answers(used, finder) }
-
-  if not operands.is_empty() { return answer_operands(operands, finder) }
-  stream.convert_lines((text, edit output) => {
-    answers.answer_lines(text, edit output, finder)
-  }) catch BadLine(bad) {
-    fail Refusal.bad_line(:input, bad)
-  }
-}
-
-// An answer never sends a router to an RP that can't exist, or takes in any traffic but multicast.
-spec fn is_routable(group: Address, answer: Candidate?) -> Bool {
-  Candidate { range, rp } = answer else return true
-  rp >> 24 is not 0 | 127 | 224..=255 and group >> 28 == 0xe and every other: Address {
-    if range.covers(other) { other >> 28 == 0xe }
-  }
-}
-
-spec fn have_same_answers(a: any Finder, b: any Finder) -> Bool {
-  every group: Address { a.answer_for(group) == b.answer_for(group) }
-}
-
-fn answer_operands(operands: [Text], finder: any Finder) {
-  claim before output.print(line) {
-    any operand in operands {
-      notation.address_in(operand) is some(group)
-        and line == answer_format.line_for(group, finder.answer_for(group)) + "\n"
-    }
-  }
-
-  for operand in operands {
-    group = notation.parse_group(operand) catch _ { fail Refusal.bad_operand(operand) }
-    var batch = Batch.of([group])
-    finder.find(edit batch)
-    output.print("{answer_format.answer_line(group, batch.answer(0))}\n")
-  }
-}
-
-fn lookup(take candidates: List<Candidate>, operands: [Text], options: LookupOptions) {
-  proved require table_format.are_allowed(candidates)
-
-  // Whichever way is chosen, it has the plain scan's answers for this table.
-  claim before answer_groups<RpSet>(_, set) { agrees_with_scan(set, old candidates) }
-  claim before answer_groups<Columns>(_, columns) { agrees_with_scan(columns, old candidates) }
-
-  if options.scan {
-    answer_groups(operands, Columns.new(candidates))
-  } else {
-    answer_groups(operands, RpSet.new(candidates))
-  }
-}
-
-spec fn agrees_with_scan(finder: any Finder, table: [Candidate]) -> Bool {
-  every group: Address { finder.answer_for(group) == election.scan(table, group) }
-}
 
 fn run_bench(entries: [Candidate], options: BenchOptions) {
   // Repeats would slow only the scan. The rest stay in the table's order.
@@ -194,12 +126,8 @@ fn run(command: Command) -> u8 {
   // Any other way to print would carry on in silence when its output was lost.
   claim never uses Stdout except [io.write_stdout]
 
-  // Groups are looked up in the whole table, just as it was read.
-  claim before lookup(candidates, _, _) { load_candidates returned candidates }
-
   match command {
-    :lookup(table, groups, options) =>
-      lookup(load_candidates(table.path(), :sole_table), groups, options)
+    :lookup(table, groups, options) => lookup_command.run(table.path(), groups, options)
     :bench(table, options) => run_bench(load_candidates(table.path(), :sole_table), options)
     :diff(old_file, new_file, options) => {
       if run_diff(old_file.path(), new_file.path(), options) { return 1 }
