@@ -8,10 +8,11 @@
 // they start again from the first.
 import cores
 import random
-import extra/timing
+import ./answer_format
 import ./batch { Batch, capacity, no_range }
 import ./batch_scan { Columns }
 import ./election { Candidate }
+import ./notation
 import ./ranges { Address, multicast }
 import ./rp_set { RpSet }
 
@@ -50,11 +51,11 @@ pub fn run(set: RpSet, candidates: [Candidate], count: Size, seed: Int) -> Resul
   results
 }
 
-// Returns a table of the time that each takes for one group.
-pub fn Results.times_text(self) -> Text {
-  scan = timing.Case { name: "scan", samples_ns: @scan_times }
-  trie = timing.Case { name: "trie", samples_ns: @trie_times }
-  timing.Report { cases: [scan, trie] }.comparison_text("scan")
+pub fn Disagreement.message(self) -> LogLine {
+  group = notation.address_text(@group)
+  by_trie = answer_format.answer_text(@by_trie)
+  by_scan = answer_format.answer_text(@by_scan)
+  "for {group}, the trie answers {by_trie} but the scan answers {by_scan}"
 }
 
 fn Draws.next_round(edit self, candidates: [Candidate], count: Size, seed: Int) -> Round? {

@@ -1,3 +1,4 @@
+import extra/timing
 import ./helpers { set_answer }
 import ./ranges { Range }
 

@@ -6,8 +6,8 @@
 // or input that's refused or can't be read, and with 101 if output was lost.
 import cli
 import io
-import ./answer_format
 import ./bench
+import ./bench_command
 import ./comparison { Comparison, Move, moves_are_exact }
 import ./diff
 import ./election { Candidate }
@@ -15,11 +15,9 @@ import ./group_reader
 import ./group_set { is_in_ranges }
 import ./loading { load_candidates, load_groups }
 import ./lookup_command
-import ./notation
 import ./output
 import ./problems { Refusal }
 import ./ranges { Address, Range, multicast }
-import ./rp_set { RpSet }
 
 // Finds the rendezvous point (RP) that serves a multicast group. Each line of TABLE is a range and
 // a candidate RP, as in `239.1.0.0/16 10.0.0.1`. Add `preferred` after the RP to have the
@@ -28,39 +26,17 @@ type Command =
   // print the RP of each group, or of each line of standard input
   | lookup(table: cli.File, groups: List<Text>, lookup_command.Options)
   // check that the trie and the scan agree on random groups, and time them
-  | bench(table: cli.File, BenchOptions)
+  | bench(table: cli.File, bench_command.Options)
   // show which groups get a different RP, and exit with 1 if any do
   | diff(old: cli.File, new: cli.File, DiffOptions)
-
-data BenchOptions {
-  groups: GroupCount = 2_000_000,  // how many groups to look up
-  seed: Int = 1,                   // the same seed and table give the same groups
-}
 
 data DiffOptions {
   only: cli.File?,  // compare just the groups and ranges in FILE
   list: Bool,       // print a line for each group that moves
 }
 
-type GroupCount = u32 where it >= 1
-
 Command is cli.Cli
 DiffOptions is cli.Cli { only as "--only FILE" }
-
-fn run_bench(entries: [Candidate], options: BenchOptions) {
-  // Repeats would slow only the scan. The rest stay in the table's order.
-  candidates = Set.of(entries).keys()
-  results = bench.run(RpSet.new(candidates), candidates, options.groups, options.seed)
-  output.print("""
-    candidates:  {candidates.size.with_commas()}
-    groups:      {Int(options.groups).with_commas()}
-    with an RP:  {results.served.with_commas()}
-    The trie and the scan agree on every group.
-
-    {results.times_text().trim_end()}
-
-    """)
-}
 
 // Returns whether any group moves.
 fn run_diff(old_file: Path, new_file: Path, options: DiffOptions) -> Bool {
@@ -128,20 +104,13 @@ fn run(command: Command) -> u8 {
 
   match command {
     :lookup(table, groups, options) => lookup_command.run(table.path(), groups, options)
-    :bench(table, options) => run_bench(load_candidates(table.path(), :sole_table), options)
+    :bench(table, options) => bench_command.run(table.path(), options)
     :diff(old_file, new_file, options) => {
       if run_diff(old_file.path(), new_file.path(), options) { return 1 }
     }
   }
 
   0
-}
-
-fn disagreement_message(found: bench.Disagreement) -> LogLine {
-  group = notation.address_text(found.group)
-  by_trie = answer_format.answer_text(found.by_trie)
-  by_scan = answer_format.answer_text(found.by_scan)
-  "for {group}, the trie answers {by_trie} but the scan answers {by_scan}"
 }
 
 // A repeated option usually keeps its last value, but `diff` mustn't drop a file of groups. So its
@@ -159,7 +128,7 @@ fn main() -> u8 {
   command = read_command() catch e { return cli.report(e) }
   run(command) catch e {
     match e {
-      bench.Disagreement(found) => io.report(1, "rp-lookup: {disagreement_message(found)}")
+      bench.Disagreement(found) => io.report(1, "rp-lookup: {found.message()}")
       Refusal(refusal) => io.report(2, "rp-lookup: {refusal.message()}")
       io.Error(reason) => io.report(2, "rp-lookup: {reason}")
       // A reader that has had enough, such as `head`, ends this quietly, as it would a C program.
