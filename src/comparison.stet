@@ -96,6 +96,9 @@ pub fn Comparison.new(
   take only: List<Range>,
 ) -> Comparison {
   claim result.is_of(old_table, new_table, old only)
+  claim if not (old only).is_empty() { result.compared_count() >= 1 } by {
+    group_set.ranges_have_a_group(old only)
+  }
 
   old_rps = RpSet.new(old_table)
   new_rps = RpSet.new(new_table)
@@ -192,6 +195,22 @@ pub proof fn moves_are_exact(comparison: Comparison, from: Int, to: Int) {
   }
 
   if from < to { moves_are_exact(comparison, from, to - 1) }
+}
+
+// There are no moves exactly when no group of 224.0.0.0/4 has a change.
+pub proof fn moves_are_noticed(comparison: Comparison) {
+  claim comparison.moves().is_empty() == every group: Address {
+    if multicast.covers(group) { comparison.change_at(group) is none }
+  }
+
+  moves_are_exact(comparison, 0xe000_0000, 0xf000_0000)
+  prove every group: Address {
+    if multicast.covers(group) and comparison.change_at(group) is some(change) {
+      comparison.moves().has(Move { group, change })
+    }
+  }
+
+  prove if comparison.moves().first() is some(move) { comparison.change_at(move.group) is not none }
 }
 
 pub proof fn moves_are_joined(comparison: Comparison, from: Int, middle: Int, to: Int) {

@@ -8,16 +8,10 @@ import cli
 import io
 import ./bench
 import ./bench_command
-import ./comparison { Comparison, Move, moves_are_exact }
-import ./diff
-import ./election { Candidate }
-import ./group_reader
-import ./group_set { is_in_ranges }
-import ./loading { load_candidates, load_groups }
+import ./diff_command
 import ./lookup_command
 import ./output
 import ./problems { Refusal }
-import ./ranges { Address, Range, multicast }
 
 // Finds the rendezvous point (RP) that serves a multicast group. Each line of TABLE is a range and
 // a candidate RP, as in `239.1.0.0/16 10.0.0.1`. Add `preferred` after the RP to have the
@@ -28,74 +22,9 @@ type Command =
   // check that the trie and the scan agree on random groups, and time them
   | bench(table: cli.File, bench_command.Options)
   // show which groups get a different RP, and exit with 1 if any do
-  | diff(old: cli.File, new: cli.File, DiffOptions)
-
-data DiffOptions {
-  only: cli.File?,  // compare just the groups and ranges in FILE
-  list: Bool,       // print a line for each group that moves
-}
+  | diff(old: cli.File, new: cli.File, diff_command.Options)
 
 Command is cli.Cli
-DiffOptions is cli.Cli { only as "--only FILE" }
-
-// Returns whether any group moves.
-fn run_diff(old_file: Path, new_file: Path, options: DiffOptions) -> Bool {
-  // What's compared is the files, just as they were read, or without one, all of 224.0.0.0/4.
-  claim before show_moves(old_table, new_table, only, list) {
-    load_candidates(table: old_file) returned old_table
-      and load_candidates(table: new_file) returned new_table
-      and list == options.list
-      and if options.only is none { only == [multicast] } else { load_groups returned only }
-  }
-
-  old_table = load_candidates(old_file, :old_table)
-  new_table = load_candidates(new_file, :new_table)
-  only: List<Range> = if options.only is some(file) {
-    load_groups(file.path())
-  } else {
-    [multicast]
-  }
-
-  show_moves(old_table, new_table, only, options.list)
-}
-
-// Returns whether any group moves.
-fn show_moves(
-  old_table: [Candidate],
-  new_table: [Candidate],
-  take only: List<Range>,
-  list: Bool,
-) -> Bool {
-  proved require group_reader.are_multicast(only)
-  proved require not only.is_empty()
-  claim before diff.print_report(shown) { shown.is_of(old_table, new_table, old only) }
-  claim before diff.print_list(shown) { shown.is_of(old_table, new_table, old only) }
-
-  // There's no verdict unless a group has been compared.
-  claim before diff.print_report(shown) { shown.compared_count() >= 1 }
-  claim before diff.print_list(shown) { shown.compared_count() >= 1 }
-
-  // A change is never waved through if it would move a group that's in use.
-  claim if succeeds and not list {
-    result == any group: Address {
-      is_in_ranges(group, old only)
-        and election.scan(old_table, group)?.rp != election.scan(new_table, group)?.rp
-    }
-  }
-
-  proof group_set.ranges_have_a_group(only)
-  comparison = Comparison(old_table, new_table, only)
-  proof moves_are_exact(comparison, 0xe000_0000, 0xf000_0000)
-  prove every group: Address {
-    if comparison.change_at(group) is some(change) {
-      comparison.moves().has(Move { group, change })
-    }
-  }
-
-  prove if comparison.moves().first() is some(move) { comparison.change_at(move.group) is not none }
-  totals = if list { diff.print_list(comparison) } else { diff.print_report(comparison) }
-  totals.moved > 0
-}
 
 // Returns the exit code.
 fn run(command: Command) -> u8 {
@@ -106,7 +35,7 @@ fn run(command: Command) -> u8 {
     :lookup(table, groups, options) => lookup_command.run(table.path(), groups, options)
     :bench(table, options) => bench_command.run(table.path(), options)
     :diff(old_file, new_file, options) => {
-      if run_diff(old_file.path(), new_file.path(), options) { return 1 }
+      if diff_command.run(old_file.path(), new_file.path(), options) { return 1 }
     }
   }
 
