@@ -53,7 +53,7 @@ fn read_command() -> Command {
   }
 }
 
-fn main() -> u8 {
+pub fn main() -> u8 {
   command = read_command() catch e { return cli.report(e) }
   run(command) catch e {
     match e {

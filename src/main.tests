@@ -1,26 +1,12 @@
 // These tests run the real main on a simulated machine.
 import server/scenarios { CommandResult, becomes_true, run_command, start_command }
+import ./command_helpers { refusal, with_tool, without_times }
+import ./fixtures {
+  bad_group, campus, line_break, lone_cr, not_multicast, not_unicast, only_preferred,
+  preferred_video, shared_video, smaller_campus, stray_bits, table_text, with_paging,
+  without_paging,
+}
 import ./problems { Problem }
-
-const table_text = """
-  239.0.0.0/8  10.0.0.9
-  239.1.0.0/16 10.0.0.2
-  239.1.0.0/16 10.0.0.1
-  """
-
-fn with_tool(scene: fn()) {
-  bad_text = "239.0.0.0/8 10.0.0.1\n239.1.0.0/8 10.0.0.2"
-  scenarios.run(
-    main,
-    autostart: false,
-    files: [("rps", table_text), ("empty", ""), ("bad", bad_text)],
-    scene,
-  )
-}
-
-fn refusal(message: Str) -> CommandResult {
-  CommandResult { exit_code: 2, stderr: "rp-lookup: {message}\n" }
-}
 
 test "lookup answers for its operands, or else for standard input" with scenarios {
   lookup = each("lookup", "lookup --scan")
@@ -44,14 +30,10 @@ test "lookup answers for its operands, or else for standard input" with scenario
 
 test "a table that's bad or missing gives no answers" with scenarios {
   with_tool(() => {
-    expect run_command("lookup bad 239.1.2.3")
-      == refusal("line 2 of the table: the range's address has bits set after its prefix")
+    expect run_command("lookup bad 239.1.2.3") == refusal("line 2 of the table: {stray_bits}")
     expect run_command("lookup gone 239.1.2.3") == refusal("\"gone\": no such file or folder")
   })
 }
-
-const not_multicast = "expected a multicast range, wholly inside 224.0.0.0/4"
-const not_unicast = "expected a unicast RP, whose first number is from 1 to 223 and isn't 127"
 
 test "every command refuses a table with an entry that no router could use" with scenarios {
   command = each("lookup t 239.1.2.3", "lookup t", "lookup t --scan", "bench t --groups 1000")
@@ -62,7 +44,7 @@ test "every command refuses a table with an entry that no router could use" with
     ("10.0.2.1/32 239.1.0.0\n", 1, not_multicast),
     // The last entry could never win.
     ("239.1.2.3/32 10.0.0.1\n239.1.2.2/32 10.0.0.1\n239.1.2.2/31 0.255.255.255", 3, not_unicast),
-    ("10.1.0.0/8 0.0.0.0\n", 1, "the range's address has bits set after its prefix"),
+    ("10.1.0.0/8 0.0.0.0\n", 1, stray_bits),
   )
 
   with_tool(() => {
@@ -104,25 +86,17 @@ test "entries at the limits are served, and a group that isn't multicast gets no
     10.0.0.1 none
 
     """
-  input = stdout.lines().map(line => "{line.cut(' ').0}\n").join("")
-  with_tool(() => {
-    scenarios.write_file("t", text)
-    expect run_command(each("lookup t", "lookup t --scan"), input: input)
-      == CommandResult { stdout }
-  })
+  expect_answers(text, stdout)
 }
 
 test "a comment doesn't swallow the lines after it when they end with a lone CR" with scenarios {
-  advice = "expected LF or CR LF at the end of each line, but found a lone CR"
   with_tool(() => {
     scenarios.write_file("lone_cr", "# RPs\r239.0.0.0/8 10.0.0.9\r")
-    expect run_command("lookup lone_cr 239.1.2.3") == refusal("line 1 of the table: {advice}")
+    expect run_command("lookup lone_cr 239.1.2.3") == refusal("line 1 of the table: {lone_cr}")
     expect run_command("lookup rps", input: "225.0.0.1\n# video\r239.1.2.3\r")
-      == CommandResult { ..refusal("line 2 of the input: {advice}"), stdout: "225.0.0.1 none\n" }
+      == CommandResult { ..refusal("line 2 of the input: {lone_cr}"), stdout: "225.0.0.1 none\n" }
   })
 }
-
-const line_break = "the comment has a line break that isn't LF, such as a form feed or U+2028"
 
 test "a comment doesn't hide a line behind any other line break" with scenarios {
   other = each("\u{b}", "\u{c}", "\u{85}", "\u{2028}", "\u{2029}")
@@ -148,13 +122,9 @@ test "a comment doesn't hide a line behind any other line break" with scenarios 
 }
 
 test "a comment may have other text, and a form feed outside one is space" with scenarios {
-  expect_diff(
-    "# Ålesund … вход \u{2027}\n\u{c}\n{with_paging}",
-    "",
-    CommandResult { stdout: "moved 0 of 1, lost 0, gained 0\n" },
-    "--only live",
-    "10.0.0.1\n232.1.1.1\t# Ås\tvideo\n",
-  )
+  old_text = "# Ålesund … вход \u{2027}\n\u{c}\n{with_paging}"
+  expect Diff { old_text, new_text: "", only: "10.0.0.1\n232.1.1.1\t# Ås\tvideo\n" }.run()
+    == CommandResult { stdout: "moved 0 of 1, lost 0, gained 0\n" }
 }
 
 // All that Unicode counts as a line break, apart from LF and CR LF.
@@ -213,13 +183,12 @@ test "no entry or group is skipped, however lines end" (drawn: List<Layout>) wit
 }
 
 test "lookup stops at a bad group" with scenarios {
-  advice = "expected a group's IPv4 address, such as 239.1.2.3"
   stdout = "225.0.0.1 none\n"
   with_tool(() => {
     expect run_command("lookup rps 225.0.0.1 239.1 239.1.2.3")
-      == CommandResult { ..refusal("\"239.1\": {advice}"), stdout }
+      == CommandResult { ..refusal("\"239.1\": {bad_group}"), stdout }
     expect run_command("lookup rps", input: "225.0.0.1\n\nff05::2\n239.1.2.3\n")
-      == CommandResult { ..refusal("line 3 of the input: {advice}"), stdout }
+      == CommandResult { ..refusal("line 3 of the input: {bad_group}"), stdout }
   })
 }
 
@@ -245,17 +214,17 @@ test "lookup ends quietly when its reader has gone" with scenarios {
 }
 
 test "bench reports agreement, and a time for each way" with scenarios {
+  stdout = """
+    candidates:  0
+    groups:      1,000
+    with an RP:  0
+    The trie and the scan agree on every group.
+    """
   with_tool(() => {
     outcome = run_command("bench empty --groups 1000")
-    expect outcome.exit_code == 0 and outcome.stderr == ""
-    (summary, some(times)) = outcome.stdout.cut_text("\n\n") else panic("a blank line parts them")
-    expect summary == """
-      candidates:  0
-      groups:      1,000
-      with an RP:  0
-      The trie and the scan agree on every group.
-      """
-    expect times.lines()[1].starts_with("scan") and times.lines()[2].starts_with("trie")
+    expect without_times(outcome) == CommandResult { stdout }
+    lines = outcome.stdout.lines()
+    expect lines[6].starts_with("scan") and lines[7].starts_with("trie")
   })
 }
 
@@ -286,8 +255,7 @@ test "repeating entries changes nothing that a command prints, but for its times
   with_tool(() => {
     [once, repeated] = [firsts, chosen].map(positions => {
       scenarios.write_file("drawn", positions.map(at => entries[at]).join("\n"))
-      outcome = run_command("{command} drawn", input: "239.1.2.3\n239.1.2.4\n239.2.0.0\n")
-      CommandResult { ..outcome, stdout: outcome.stdout.cut_text("\n\n").0 }
+      without_times(run_command("{command} drawn", input: "239.1.2.3\n239.1.2.4\n239.2.0.0\n"))
     }) else panic("there are two tables")
 
     expect once.exit_code == 0 and repeated == once
@@ -301,67 +269,41 @@ test "bench needs at least one group" with scenarios {
   })
 }
 
-const campus = """
-  # RANGE           RP
+// `only` is the text of the file of groups, if there is one.
+data Diff { old_text: Text, new_text: Text, only: Text? = none, list: Bool = false }
 
-  # Two core routers share the global groups.
-  224.0.0.0/5       10.0.0.1
-  224.0.0.0/5       10.0.0.2
-
-  # Groups that stay inside the organization
-  239.0.0.0/8       10.0.1.1
-
-  # Video is spread over three routers.
-  239.1.0.0/16      10.0.2.1
-  239.1.0.0/16      10.0.2.2
-  239.1.0.0/16      10.0.2.3
-
-  # Market data
-  239.192.0.0/14    10.0.3.1
-  239.192.0.0/14    10.0.3.2
-  239.192.8.0/22    10.0.3.3
-  239.192.8.64/26   10.0.3.4
-
-  # Emergency paging
-  239.255.0.9/32    10.0.4.1
-
-  """
-
-// This has lost a video router, and emergency paging.
-const smaller_campus =
-  campus.replace("239.1.0.0/16      10.0.2.3\n", "").replace("239.255.0.9/32    10.0.4.1\n", "")
-
-fn expect_diff(
-  old_text: Str,
-  new_text: Str,
-  expected: CommandResult,
-  options: Str = "",
-  live: Str = "",
-) {
+fn Diff.run(self) -> CommandResult {
+  var command = "diff old new", outcome = CommandResult {}
+  if @only is not none { command.add(" --only live") }
+  if @list { command.add(" --list") }
   with_tool(() => {
-    scenarios.write_file("old", old_text)
-    scenarios.write_file("new", new_text)
-    scenarios.write_file("live", live)
-    expect run_command("diff old new {options}") == expected
+    scenarios.write_file("old", @old_text)
+    scenarios.write_file("new", @new_text)
+    if @only is some(text) { scenarios.write_file("live", text) }
+    outcome = run_command(command)
   })
+
+  outcome
 }
 
 fn moved(stdout: Str) -> CommandResult { CommandResult { exit_code: 1, stdout } }
 
+const nothing_moved = "moved 0 of 268435456, lost 0, gained 0\n"
+
 test "diff gives a line to the groups that share both answers" with scenarios {
-  expect_diff(campus, smaller_campus, moved("""
+  expect Diff { old_text: campus, new_text: smaller_campus }.run() == moved("""
     10.0.2.3 239.1.0.0/16 -> 10.0.2.1 239.1.0.0/16 groups 10811 first 239.1.0.0
     10.0.2.3 239.1.0.0/16 -> 10.0.2.2 239.1.0.0/16 groups 11053 first 239.1.0.3
     10.0.4.1 239.255.0.9/32 -> 10.0.1.1 239.0.0.0/8 groups 1 first 239.255.0.9
     moved 21865 of 268435456, lost 0, gained 0
 
-    """))
+    """)
 }
 
 test "diff counts the groups that lose or gain an RP, however scattered" with scenarios {
   old_text = "232.0.0.0/32 10.0.0.7\n235.0.0.0/23 10.0.0.2\n239.255.255.255/32 10.0.0.3\n"
   new_text = "224.0.0.0/17 10.0.0.1\n224.0.0.0/32 10.0.0.9\n235.0.0.128/25 10.0.0.2\n"
-  expect_diff(old_text, new_text, moved("""
+  expect Diff { old_text, new_text }.run() == moved("""
     none -> 10.0.0.9 224.0.0.0/32 groups 1 first 224.0.0.0
     none -> 10.0.0.1 224.0.0.0/17 groups 32767 first 224.0.0.1
     10.0.0.7 232.0.0.0/32 -> none groups 1 first 232.0.0.0
@@ -369,7 +311,7 @@ test "diff counts the groups that lose or gain an RP, however scattered" with sc
     10.0.0.3 239.255.255.255/32 -> none groups 1 first 239.255.255.255
     moved 33154 of 268435456, lost 386, gained 32768
 
-    """))
+    """)
 }
 
 test "diff exits with 0 if every group keeps its RP" with scenarios {
@@ -396,13 +338,10 @@ test "diff exits with 0 if every group keeps its RP" with scenarios {
     239.1.0.0/17 10.0.2.2
 
     """
-  expect_diff(old_text, new_text, CommandResult {
-    stdout: "moved 0 of 268435456, lost 0, gained 0\n",
-  })
+  expect Diff { old_text, new_text }.run() == CommandResult { stdout: nothing_moved }
 }
 
 test "diff reports the first fault in its files, and nothing else" with scenarios {
-  stray_bits = "the range's address has bits set after its prefix"
   missing = "\"gone\": no such file or folder"
   (operands, message) = each(
     ("bad rps", "line 2 of the old table: {stray_bits}"),
@@ -440,13 +379,14 @@ test "diff --list gives a line to each group that moves" with scenarios {
     moved 3 of 268435456, lost 0, gained 3
 
     """
-  expect_diff("", "239.255.255.254/31 10.0.0.2\n224.0.0.0/32 10.0.0.1\n", moved(stdout), "--list")
+  new_text = "239.255.255.254/31 10.0.0.2\n224.0.0.0/32 10.0.0.1\n"
+  expect Diff { old_text: "", new_text, list: true }.run() == moved(stdout)
 }
 
 test "diff --only counts just those groups, and each of them once" with scenarios {
   old_text = "239.1.0.0/16 10.0.2.1\n239.1.0.0/16 10.0.2.2\n239.1.5.0/24 10.0.2.1\n"
   new_text = "239.0.0.0/8 10.0.2.2\n239.0.0.0/8 10.0.2.3\n"
-  live = "239.1.200.0/24\n239.1.4.0/23\n239.0.255.255\n239.1.5.128/25\n"
+  only = "239.1.200.0/24\n239.1.4.0/23\n239.0.255.255\n239.1.5.128/25\n"
   stdout = """
     none -> 10.0.2.2 239.0.0.0/8 groups 1 first 239.0.255.255
     10.0.2.1 239.1.0.0/16 -> 10.0.2.3 239.0.0.0/8 groups 177 first 239.1.4.1
@@ -457,11 +397,11 @@ test "diff --only counts just those groups, and each of them once" with scenario
     moved 606 of 769, lost 0, gained 1
 
     """
-  expect_diff(old_text, new_text, moved(stdout), "--only live", live)
+  expect Diff { old_text, new_text, only }.run() == moved(stdout)
 }
 
 test "diff --only --list gives those groups in numeric order" with scenarios {
-  live = "# groups in use\r\n239.255.0.9\r\n239.1.2.0/29  # cameras\r\n\r\n10.0.0.1\r\n"
+  only = "# groups in use\r\n239.255.0.9\r\n239.1.2.0/29  # cameras\r\n\r\n10.0.0.1\r\n"
     + "239.1.2.4/30\r\n239.1.2.5\r\n232.1.1.1\r\n239.1.200.10"
   stdout = """
     232.1.1.1 none -> 10.0.5.1 232.1.0.0/16
@@ -473,11 +413,8 @@ test "diff --only --list gives those groups in numeric order" with scenarios {
 
     """
   new_text = "{smaller_campus}232.1.0.0/16 10.0.5.1\n"
-  expect_diff(campus, new_text, moved(stdout), "--only live --list", live)
+  expect Diff { old_text: campus, new_text, only, list: true }.run() == moved(stdout)
 }
-
-const with_paging = "239.0.0.0/8 10.0.1.1\n239.255.0.9/32 10.0.4.1\n"
-const without_paging = "239.0.0.0/8 10.0.1.1\n"
 
 test "a second --only is refused, before any file is read" with scenarios {
   arguments = each(
@@ -539,14 +476,13 @@ test "any other option may be repeated, and its last value counts" with scenario
       == CommandResult { stdout: "225.0.0.1 none\n" }
     expect run_command("diff empty empty --list --list")
       == CommandResult { stdout: "moved 0 of 268435456, lost 0, gained 0\n" }
-    expect run_command("bench rps --groups 5 --seed 2 --groups 300 --seed 3").stdout
-        .cut_text("\n\n").0
-      == run_command("bench rps --groups 300 --seed 3").stdout.cut_text("\n\n").0
+    expect without_times(run_command("bench rps --groups 5 --seed 2 --groups 300 --seed 3"))
+      == without_times(run_command("bench rps --groups 300 --seed 3"))
   })
 }
 
 test "diff refuses a file that has no multicast group" with scenarios {
-  live = each(
+  only = each(
     "",
     "\u{feff}",
     "# groups in use\n",
@@ -554,34 +490,16 @@ test "diff refuses a file that has no multicast group" with scenarios {
     "# groups in use\n\n139.255.0.9  # paging\n240.0.0.0\n",
   )
 
-  expect_diff(
-    with_paging,
-    each(without_paging, with_paging, ""),
-    refusal("the file of groups has no multicast group, so there's nothing to compare"),
-    each("--only live", "--only live --list"),
-    live,
-  )
+  new_text = each(without_paging, with_paging, "")
+  expect Diff { old_text: with_paging, new_text, only, list: each(false, true) }.run()
+    == refusal("the file of groups has no multicast group, so there's nothing to compare")
 }
 
 test "one multicast group is enough, even if neither table serves it" with scenarios {
-  expect_diff(
-    each(with_paging, ""),
-    "",
-    CommandResult { stdout: "moved 0 of 1, lost 0, gained 0\n" },
-    each("--only live", "--only live --list"),
-    "10.0.0.1\n232.1.1.1\n240.0.0.0\n",
-  )
+  only = "10.0.0.1\n232.1.1.1\n240.0.0.0\n"
+  expect Diff { old_text: each(with_paging, ""), new_text: "", only, list: each(false, true) }.run()
+    == CommandResult { stdout: "moved 0 of 1, lost 0, gained 0\n" }
 }
-
-const shared_video = """
-  239.0.0.0/8 10.0.1.1
-  239.1.0.0/16 10.0.2.1
-  239.1.0.0/16 10.0.2.2
-  239.1.0.0/16 10.0.2.3
-
-  """
-
-const preferred_video = shared_video.replace("10.0.2.1", "10.0.2.1 preferred")
 
 // Looks up the group that starts each line of `stdout`, in every way that the command can.
 fn expect_answers(text: Str, stdout: Str) {
@@ -591,6 +509,7 @@ fn expect_answers(text: Str, stdout: Str) {
     scenarios.write_file("t", text)
     expect run_command("{lookup} {groups.join(" ")}") == CommandResult { stdout }
     expect run_command(lookup, input: groups.join("\n")) == CommandResult { stdout }
+    expect run_command(lookup, input: groups.join("\n") + "\n") == CommandResult { stdout }
   })
 }
 
@@ -664,8 +583,6 @@ test "a more specific range still wins over a marked entry" with scenarios {
   )
 }
 
-const only_preferred = "only `preferred` may follow the RP"
-
 test "a misspelled mark, or a marked entry that's impossible, refuses the table" with scenarios {
   (line, message) = each(
     ("239.0.0.0/8 10.0.1.1 prefered", only_preferred),
@@ -699,8 +616,7 @@ test "bench leaves out standbys, and counts an entry that's written both ways on
       "239.0.0.0/8 10.0.1.1\n239.1.0.0/16 10.0.2.1\n232.0.0.0/8 10.0.5.1",
     )
     [marked, bare] = ["marked", "bare"].map(name => {
-      outcome = run_command("bench {name} --groups 1000")
-      CommandResult { ..outcome, stdout: outcome.stdout.cut_text("\n\n").0 }
+      without_times(run_command("bench {name} --groups 1000"))
     }) else panic("there are two tables")
 
     expect marked.exit_code == 0
@@ -710,18 +626,18 @@ test "bench leaves out standbys, and counts an entry that's written both ways on
 }
 
 test "diff shows the groups that move when a mark is added or removed" with scenarios {
-  expect_diff(shared_video, preferred_video, moved("""
+  expect Diff { old_text: shared_video, new_text: preferred_video }.run() == moved("""
     10.0.2.3 239.1.0.0/16 -> 10.0.2.1 239.1.0.0/16 groups 21864 first 239.1.0.0
     10.0.2.2 239.1.0.0/16 -> 10.0.2.1 239.1.0.0/16 groups 21875 first 239.1.0.5
     moved 43739 of 268435456, lost 0, gained 0
 
-    """))
-  expect_diff(preferred_video, shared_video, moved("""
+    """)
+  expect Diff { old_text: preferred_video, new_text: shared_video }.run() == moved("""
     10.0.2.1 239.1.0.0/16 -> 10.0.2.3 239.1.0.0/16 groups 21864 first 239.1.0.0
     10.0.2.1 239.1.0.0/16 -> 10.0.2.2 239.1.0.0/16 groups 21875 first 239.1.0.5
     moved 43739 of 268435456, lost 0, gained 0
 
-    """))
+    """)
 }
 
 test "the standbys take over when the marked line is taken out" with scenarios {
@@ -734,15 +650,14 @@ test "the standbys take over when the marked line is taken out" with scenarios {
     moved 4 of 4, lost 0, gained 0
 
     """
-  expect_diff(preferred_video, new_text, moved(stdout), "--only live --list", "239.1.2.0/30\n")
+  expect Diff { old_text: preferred_video, new_text, only: "239.1.2.0/30\n", list: true }.run()
+    == moved(stdout)
 }
 
 test "a mark that changes no group's RP moves nothing" with scenarios {
   old_text = "239.255.0.9/32 10.0.4.1\n239.1.0.0/16 10.0.2.1\n239.1.0.0/16 10.0.2.2\n"
   new_text = old_text.replace("\n", " preferred\n") + "239.1.0.0/16 10.0.2.3\n"
-  expect_diff(old_text, new_text, CommandResult {
-    stdout: "moved 0 of 268435456, lost 0, gained 0\n",
-  })
+  expect Diff { old_text, new_text }.run() == CommandResult { stdout: nothing_moved }
 }
 
 test "a tie in the hash goes to the highest address" with scenarios {
@@ -808,35 +723,29 @@ test "a group with a leading zero is refused" with scenarios {
   with_tool(() => {
     scenarios.write_file("t", "239.0.0.0/8 10.0.1.1\n")
     expect run_command("lookup t 239.1.2.3 239.01.2.4 239.1.2.5") == CommandResult {
-      ..refusal("\"239.01.2.4\": expected a group's IPv4 address, such as 239.1.2.3"),
+      ..refusal("\"239.01.2.4\": {bad_group}"),
       stdout: "239.1.2.3 10.0.1.1 239.0.0.0/8\n",
     }
   })
 }
 
 test "a lone CR is reported ahead of another line break" with scenarios {
-  advice = "expected LF or CR LF at the end of each line, but found a lone CR"
   with_tool(() => {
     scenarios.write_file("t", "239.0.0.0/8 10.0.1.1\n# new\u{2028}video\r239.1.0.0/16 10.0.2.1\n")
-    expect run_command("bench t") == refusal("line 2 of the table: {advice}")
+    expect run_command("bench t") == refusal("line 2 of the table: {lone_cr}")
   })
 }
 
 test "deleting every standby moves nothing" with scenarios {
   marked = "239.1.0.0/16 10.0.2.1 preferred\n"
-  expect_diff("{marked}239.1.0.0/16 10.0.2.2\n239.1.0.0/16 10.0.2.3\n", marked, CommandResult {
-    stdout: "moved 0 of 268435456, lost 0, gained 0\n",
-  })
+  old_text = "{marked}239.1.0.0/16 10.0.2.2\n239.1.0.0/16 10.0.2.3\n"
+  expect Diff { old_text, new_text: marked }.run() == CommandResult { stdout: nothing_moved }
 }
 
 test "a group that isn't multicast is skipped, but its /32 is refused" with scenarios {
-  expect_diff(
-    without_paging,
-    without_paging,
-    refusal("line 3 of the groups: {not_multicast}"),
-    "--only live",
-    "239.1.2.3\n10.0.0.1\n10.0.0.1/32\n",
-  )
+  only = "239.1.2.3\n10.0.0.1\n10.0.0.1/32\n"
+  expect Diff { old_text: without_paging, new_text: without_paging, only }.run()
+    == refusal("line 3 of the groups: {not_multicast}")
 }
 
 test "diff's options may come anywhere, and its last range needs no LF" with scenarios {
