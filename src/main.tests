@@ -1,9 +1,8 @@
-// These tests run the real main on a simulated machine.
+// What the commands have in common. Each one's own tests are beside its module.
 import server/scenarios { CommandResult, run_command }
 import ./command_helpers { refusal, with_tool, without_times }
 import ./fixtures {
-  bad_group, campus, line_break, lone_cr, not_multicast, not_unicast, preferred_video, shared_video,
-  stray_bits, table_text,
+  bad_group, line_break, lone_cr, not_multicast, not_unicast, stray_bits, table_text,
 }
 import ./problems { Problem }
 
@@ -49,33 +48,21 @@ test "a comment doesn't hide a line behind any other line break" with scenarios 
   })
 }
 
-test "bench reports agreement, and a time for each way" with scenarios {
-  stdout = """
-    candidates:  0
-    groups:      1,000
-    with an RP:  0
-    The trie and the scan agree on every group.
-    """
+test "a lone CR is reported ahead of another line break" with scenarios {
   with_tool(() => {
-    outcome = run_command("bench empty --groups 1000")
-    expect without_times(outcome) == CommandResult { stdout }
-    lines = outcome.stdout.lines()
-    expect lines[6].starts_with("scan") and lines[7].starts_with("trie")
+    scenarios.write_file("t", "239.0.0.0/8 10.0.1.1\n# new\u{2028}video\r239.1.0.0/16 10.0.2.1\n")
+    expect run_command("bench t") == refusal("line 2 of the table: {lone_cr}")
   })
 }
 
-test "a table, a seed and a count keep their groups" with scenarios {
-  (count, served) = each((4096, "3,510"), (4097, "3,511"), (4100, "3,514"), (8193, "6,994"))
+test "a line of groups can't have the mark" with scenarios {
+  line = each("239.1.2.3 preferred\n", "239.1.0.0/16 preferred\n")
   with_tool(() => {
-    scenarios.write_file("campus", campus)
-    expect run_command("bench campus --groups {count}").stdout.contains("with an RP:  {served}\n")
-  })
-}
-
-test "bench counts a repeated entry once" with scenarios {
-  with_tool(() => {
-    scenarios.write_file("twice", "{table_text}\n{table_text}")
-    expect run_command("bench twice --groups 100").stdout.starts_with("candidates:  3\n")
+    scenarios.write_file("live", line)
+    expect run_command("lookup rps", input: line)
+      == refusal("line 1 of the input: {Problem.bad_group.message}")
+    expect run_command("diff rps rps --only live")
+      == refusal("line 1 of the groups: {Problem.bad_selection.message}")
   })
 }
 
@@ -98,13 +85,6 @@ test "repeating entries changes nothing that a command prints, but for its times
   })
 }
 
-test "bench needs at least one group" with scenarios {
-  with_tool(() => {
-    outcome = run_command("bench rps --groups {each("0", "-1", "4294967296", "many")}")
-    expect outcome.exit_code == 2 and outcome.stdout == "" and outcome.stderr.contains("--groups")
-  })
-}
-
 test "any other option may be repeated, and its last value counts" with scenarios {
   with_tool(() => {
     expect run_command("lookup rps 225.0.0.1 --scan --scan")
@@ -113,40 +93,5 @@ test "any other option may be repeated, and its last value counts" with scenario
       == CommandResult { stdout: "moved 0 of 268435456, lost 0, gained 0\n" }
     expect without_times(run_command("bench rps --groups 5 --seed 2 --groups 300 --seed 3"))
       == without_times(run_command("bench rps --groups 300 --seed 3"))
-  })
-}
-
-test "a line of groups can't have the mark" with scenarios {
-  line = each("239.1.2.3 preferred\n", "239.1.0.0/16 preferred\n")
-  with_tool(() => {
-    scenarios.write_file("live", line)
-    expect run_command("lookup rps", input: line)
-      == refusal("line 1 of the input: {Problem.bad_group.message}")
-    expect run_command("diff rps rps --only live")
-      == refusal("line 1 of the groups: {Problem.bad_selection.message}")
-  })
-}
-
-test "bench leaves out standbys, and counts an entry that's written both ways once" with scenarios {
-  with_tool(() => {
-    scenarios.write_file("marked", "{shared_video}232.0.0.0/8 10.0.5.1\n{preferred_video}")
-    scenarios.write_file(
-      "bare",
-      "239.0.0.0/8 10.0.1.1\n239.1.0.0/16 10.0.2.1\n232.0.0.0/8 10.0.5.1",
-    )
-    [marked, bare] = ["marked", "bare"].map(name => {
-      without_times(run_command("bench {name} --groups 1000"))
-    }) else panic("there are two tables")
-
-    expect marked.exit_code == 0
-      and marked.stdout.starts_with("candidates:  3\n")
-      and marked == bare
-  })
-}
-
-test "a lone CR is reported ahead of another line break" with scenarios {
-  with_tool(() => {
-    scenarios.write_file("t", "239.0.0.0/8 10.0.1.1\n# new\u{2028}video\r239.1.0.0/16 10.0.2.1\n")
-    expect run_command("bench t") == refusal("line 2 of the table: {lone_cr}")
   })
 }
