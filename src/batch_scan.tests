@@ -1,4 +1,4 @@
-import ./ranges { PrefixLength, Range }
+import ./helpers { candidates_nearby, nearby, sample_group, tied_offers }
 
 fn expect_plain_answers(candidates: [Candidate], groups: [Address]) {
   for part in groups.chunks(capacity) {
@@ -8,17 +8,11 @@ fn expect_plain_answers(candidates: [Candidate], groups: [Address]) {
   }
 }
 
-// Each address is one bit away from `base`, so the ranges nest and tie.
 test "a batch gets the plain scan's answers" (
   base: Address,
   entries: List<(u8, PrefixLength, Address)>,
 ) {
-  nearby = List.filled_by(33, bit => base ^ Address.wrap(1 << bit))
-  candidates = entries.map(((pick, length, rp)) => {
-    Candidate { range: Range.around(nearby[Int(pick) % nearby.size], length), rp }
-  })
-
-  expect_plain_answers(candidates, nearby)
+  expect_plain_answers(candidates_nearby(base, entries), nearby(base))
 }
 
 test "every candidate counts, wherever it is in a block" {
@@ -37,8 +31,6 @@ test "a whole block can tie, with a wider range on either side of it" {
 }
 
 test "a tie in the hash goes to the highest address" {
-  group: Address = 0xef01_0203
-  low = Candidate { range: Range.around(group, 16), rp: 0x0a00_8720 }
-  high = Candidate { ..low, rp: 0x0a00_97ac }
-  expect_plain_answers(each([low, high], [high, low]), [group])
+  (low, high) = tied_offers()
+  expect_plain_answers(each([low, high], [high, low]), [sample_group])
 }

@@ -1,5 +1,5 @@
 import random
-import ./ranges { PrefixLength }
+import ./helpers { candidates_nearby, nearby, sample_group, tied_offers }
 
 fn in_batches(set: RpSet, groups: [Address]) -> List<Candidate?> {
   var answers = List<Candidate?>()
@@ -17,11 +17,9 @@ test "an empty table serves no group" (group: Address) {
 }
 
 test "a tie in the hash goes to the highest address" {
-  group: Address = 0xef01_0203
-  low = Candidate { range: Range.around(group, 16), rp: 0x0a00_8720 }
-  high = Candidate { ..low, rp: 0x0a00_97ac }
-  expect election.hash(group, low.rp) == election.hash(group, high.rp)
-  expect RpSet.new(each([low, high], [high, low])).lookup(group) == high
+  (low, high) = tied_offers()
+  expect election.hash(sample_group, low.rp) == election.hash(sample_group, high.rp)
+  expect RpSet.new(each([low, high], [high, low])).lookup(sample_group) == high
 }
 
 test "every RP of a range gets its groups, however many there are" {
@@ -40,21 +38,16 @@ test "an entry that's repeated takes no more room" {
   expect RpSet.new(List.filled(100, entry)).pairs == RpSet.new([entry]).pairs
 }
 
-// Each address is one bit away from `base`, so the ranges nest and tie.
 test "the trie agrees with the scan, in any order" (
   base: Address,
   entries: List<(u8, PrefixLength, Address)>,
   seed: u8,
 ) {
-  nearby = List.filled_by(33, bit => base ^ Address.wrap(1 << bit))
-  candidates = entries.map(((pick, length, rp)) => {
-    Candidate { range: Range.around(nearby[Int(pick) % nearby.size], length), rp }
-  })
-
+  (candidates, groups) = (candidates_nearby(base, entries), nearby(base))
   var shuffled = copy candidates, rng = random.new(seed)
   rng.shuffle(edit shuffled)
   set = RpSet.new(shuffled)
-  expected = nearby.map(group => election.scan(candidates, group))
-  expect nearby.map(group => set.lookup(group)) == expected
-  expect in_batches(set, nearby) == expected
+  expected = groups.map(group => election.scan(candidates, group))
+  expect groups.map(group => set.lookup(group)) == expected
+  expect in_batches(set, groups) == expected
 }

@@ -1,10 +1,5 @@
-import ./ranges { Address, PrefixLength, Range }
-
-const group: Address = 0xef01_0203  // 239.1.2.3
-
-fn offer(length: PrefixLength, rp: Address) -> Candidate {
-  Candidate { range: Range.around(group, length), rp }
-}
+import ./helpers { offer, sample_group }
+import ./ranges { PrefixLength, Range }
 
 fn candidates_of(lines: [(Candidate, Bool)]) -> List<Candidate> {
   var table = Table.new()
@@ -40,8 +35,8 @@ test "the most specific range wins, then a mark, then the hash" (drawn: List<(u8
   })
 
   best = lines.max_by(((entry, is_preferred)) => {
-    (entry.range.length, is_preferred, election.hash(group, entry.rp), entry.rp)
+    (entry.range.length, is_preferred, election.hash(sample_group, entry.rp), entry.rp)
   })
 
-  expect election.scan(candidates_of(lines), group) == best.map(line => line.0)
+  expect election.scan(candidates_of(lines), sample_group) == best.map(line => line.0)
 }

@@ -1,3 +1,4 @@
+import ./helpers { nearby, range_nearby }
 import ./ranges { PrefixLength }
 
 test "a range of any length labels its own addresses and no others" {
@@ -10,20 +11,18 @@ test "a range of any length labels its own addresses and no others" {
   }
 }
 
-// Each address is one bit away from `base`, so the ranges nest and share nodes.
 test "an address has the label of the narrowest range that contains it" (
   base: Address,
   steps: List<(u8, PrefixLength, Label)>,
 ) {
-  nearby = List.filled_by(33, bit => base ^ Address.wrap(1 << bit))
   var entries = steps.map(((pick, length, label)) => {
-    Entry { range: Range.around(nearby[Int(pick) % nearby.size], length), label }
+    Entry { range: range_nearby(base, pick, length), label }
   })
 
   entries.sort_by(entry => entry.range.order())
   entries.dedup_by(entry => entry.range)
   trie = Trie.new(entries)
-  for address in nearby {
+  for address in nearby(base) {
     containing = entries.filter(entry => entry.range.contains(address))
     expect trie.label(address) == (containing.max_by(entry => entry.range.length)?.label else 0)
   }
