@@ -24,11 +24,11 @@ pub data Disagreement { group: Address, by_trie: Candidate?, by_scan: Candidate?
 // How many of the groups have an RP, and for each round, the nanoseconds that a group took.
 pub data Results { served: Int = 0, scan_times: List<F64> = [], trie_times: List<F64> = [] }
 
-// `left` is how many groups there are before they start again.
-type Draws { rng: random.Rng, left: Size, rounds: Size = 0 }
+// `taken` is how many groups the rounds have had so far, counting any that were used again.
+type Draws { rng: random.Rng, taken: Size = 0 }
 
 // The first `fresh` of its groups are being used for the first time.
-type Round { batches: List<Batch>, fresh: Size }
+type Round { groups: List<Address>, fresh: Size }
 
 // Fails at the first group that gets two different answers.
 pub fn run(set: RpSet, candidates: [Candidate], count: Size, seed: Int) -> Results {
@@ -36,7 +36,7 @@ pub fn run(set: RpSet, candidates: [Candidate], count: Size, seed: Int) -> Resul
 
   columns = Columns.new(candidates)
   (results, _) = cores.fold_stream(
-    Draws { rng: random.new(seed), left: count },
+    Draws { rng: random.new(seed) },
     (edit draws) => draws.next_round(candidates, count, seed),
     :in_order,
     Results {},
@@ -60,30 +60,25 @@ pub fn Disagreement.message(self) -> LogLine {
 
 fn Draws.next_round(edit self, candidates: [Candidate], count: Size, seed: Int) -> Round? {
   size = min(count, round_size)
-  fresh = (count - @rounds * size).clamp(0, size)
-  if fresh == 0 and @rounds >= min_rounds { return none }
+  if @taken >= max(count, min_rounds * size) { return none }
 
-  var batches = List.filled(size.ceil_div(capacity), Batch {})
-  for at, edit batch in batches {
-    batch.count = min(size - at * capacity, capacity)
-    var filled = 0
-    while filled < batch.count {
-      if @left == 0 { (@rng, @left) = (random.new(seed), count) }
-      more = min(@left, batch.count - filled)
-      draw_groups(candidates, edit @rng, edit batch.groups[filled..filled + more])
-      (filled, @left) = (filled + more, @left - more)
-    }
+  // A round has no more than `count` groups, so they run out at most once in it.
+  var groups = List.filled(size, Address(0))
+  left = count - @taken % count
+  draw_groups(candidates, edit @rng, edit groups[..min(left, size)])
+  if left <= size {
+    @rng = random.new(seed)
+    draw_groups(candidates, edit @rng, edit groups[left..])
   }
 
-  @rounds += 1
-  Round { batches, fresh }
+  fresh = (count - @taken).clamp(0, size)
+  @taken += size
+  Round { groups, fresh }
 }
 
 // Uniform groups would seldom land in a narrow range. So half come from inside the candidates'
 // ranges, a quarter from their edges, and a quarter from anywhere in the multicast block.
-//
-// An edge is one of a range's ends, or an address just past one. The last address and the first
-// count as neighbors.
+// An edge may be just outside its range, and the last address and the first count as neighbors.
 simd fn draw_groups(candidates: [Candidate], edit rng: random.Rng, edit groups: [Address]) {
   for edit group in groups {
     range = rng.choice(candidates)?.range else multicast
@@ -93,23 +88,26 @@ simd fn draw_groups(candidates: [Candidate], edit rng: random.Rng, edit groups: 
     kind = rng.below(4)
     pick = rng.below([ranges.size_of(multicast.length), 4, size, size][kind])
     inside = range.first + pick
-    edge = range.first + (pick / 2 % 2) * size + pick % 2 - 1
+    edge = range.first + edge_offset(size, pick)
     group = Address.wrap([multicast.first + pick, edge, inside, inside][kind])
   }
 }
 
-fn play(take round: Round, set: RpSet, columns: Columns) -> Results {
-  var by_scan = take round.batches
+// Returns how far an edge is from the first address of a range of this size.
+inline fn edge_offset(size: Int, pick: Size) -> Int {
+  (just_before, first, last, just_after) = (-1, 0, size - 1, size)
+  [just_before, first, last, just_after][pick % 4]
+}
+
+fn play(round: Round, set: RpSet, columns: Columns) -> Results {
+  var by_scan = round.groups.chunks(capacity).map(groups => Batch.of(groups))
   var by_trie = copy by_scan
   scan_time = time_per_group(edit by_scan, (edit batch) => columns.scan(edit batch))
   trie_time = time_per_group(edit by_trie, (edit batch) => set.answer(edit batch))
-  var served = 0
-  for at, batch in by_trie {
-    compare(batch, by_scan[at])
-    fresh = (round.fresh - at * capacity).clamp(0, batch.count)
-    served += batch.lengths[..fresh].count(length => length != no_range)
-  }
+  for at, batch in by_trie { compare(batch, by_scan[at]) }
 
+  lengths = by_trie.flat_map(batch => batch.lengths[..batch.count])
+  served = lengths[..round.fresh].count(length => length != no_range)
   Results { served, scan_times: [scan_time], trie_times: [trie_time] }
 }
 
