@@ -145,15 +145,7 @@ pub simd fn Columns.scan(self, edit batch: Batch) {
 pub Columns is Finder {
   spec fn answer_for(self, group: Address) -> Candidate? { election.scan(@table, group) }
 
-  fn find(self, edit batch: Batch) {
-    @scan(edit batch)
-    prove every at in 0..batch.count {
-      batch.answer(at) == election.scan(@table, batch.groups[at])
-    } by {
-      group = batch.groups[at]
-      election.one_answer(batch.answer(at), election.scan(@table, group), @table, group)
-    }
-  }
+  fn find(self, edit batch: Batch) { @scan(edit batch) }
 }
 
 inline fn Block.find_hits(self, batch: Batch, edit hits: Hits) {
@@ -219,14 +211,6 @@ pub proof fn columns_agree_with_scan(
   require is_permutation(table, reordered), at < batch.count
 
   claim scanned(reordered, batch).answer(at) == election.scan(table, batch.groups[at])
-
-  group = batch.groups[at]
-  election.one_answer(
-    scanned(reordered, batch).answer(at),
-    election.scan(table, group),
-    table,
-    group,
-  )
 }
 
 fn scanned(table: [Candidate], take batch: Batch) -> Batch {

@@ -5,7 +5,7 @@
 part proofs/comparison
 
 import ./batch { Batch, capacity }
-import ./election { Candidate }
+import ./election { Candidate, same_entries_agree }
 import ./group_set { GroupSet, is_in_ranges }
 import ./ranges { Address, PrefixLength, Range, multicast }
 import ./rp_set { RpSet }
@@ -102,14 +102,6 @@ pub fn Comparison.new(
 
   old_rps = RpSet.new(old_table)
   new_rps = RpSet.new(new_table)
-  prove every group: Address { old_rps.lookup(group) == election.scan(old_table, group) } by {
-    election.one_answer(old_rps.lookup(group), election.scan(old_table, group), old_table, group)
-  }
-
-  prove every group: Address { new_rps.lookup(group) == election.scan(new_table, group) } by {
-    election.one_answer(new_rps.lookup(group), election.scan(new_table, group), new_table, group)
-  }
-
   changed =
     GroupSet.new(dropped_ranges(old_table, new_table) + dropped_ranges(new_table, old_table))
   prove every group: Address {

@@ -1,4 +1,6 @@
-// The rule that picks a group's rendezvous point (RP), and the plain scan that follows it.
+// How a group's rendezvous point (RP) is elected among candidates, and the plain scan that does it.
+//
+// Candidates have no marks. The rule for a user's table is in rp_table.stet.
 import ./ranges { Address, Range }
 
 // An RP that offers to serve a range of groups.
@@ -20,6 +22,11 @@ pub inline fn hash(group: Address, rp: Address) -> u32 {
 pub fn scan(candidates: [Candidate], group: Address) -> Candidate? {
   claim is_elected(result, candidates, group)
 
+  // An election leaves no choice, so any code that elects a candidate has this answer.
+  claim every answer: Candidate? {
+    if is_elected(answer, candidates, group) { answer == result }
+  }
+
   var best: Candidate? = none
   for candidate in candidates {
     if not candidate.range.contains(group) { continue }
@@ -34,7 +41,7 @@ fn Candidate.rank(self, group: Address) -> (Int, u32, Address) {
   (@range.length, hash(group, @rp), @rp)
 }
 
-// The whole rule, as SPEC.md gives it. rp_table.stet adds the marks.
+// The winner contains the group, and no other candidate that does beats it.
 pub spec fn is_elected(answer: Candidate?, candidates: [Candidate], group: Address) -> Bool {
   winner = answer else return every other in candidates { not other.range.covers(group) }
   candidates.has(winner) and winner.range.covers(group) and every other in candidates {
@@ -48,25 +55,9 @@ pub spec fn beats(a: Candidate, b: Candidate, group: Address) -> Bool {
   a.rp > b.rp
 }
 
-// The rule leaves no choice, so any two routers that follow it agree.
-pub proof fn one_answer(a: Candidate?, b: Candidate?, candidates: [Candidate], group: Address) {
-  require is_elected(a, candidates, group), is_elected(b, candidates, group)
-
-  claim a == b
-}
-
-pub proof fn scan_ignores_order(a: [Candidate], b: [Candidate], group: Address) {
-  require is_permutation(a, b)
-
+// Only the candidates that contain a group have any say in its answer, and their order has none.
+pub proof fn same_entries_agree(a: [Candidate], b: [Candidate], group: Address) {
+  require every entry in a { b.has(entry) or not entry.range.covers(group) }
+  require every entry in b { a.has(entry) or not entry.range.covers(group) }
   claim scan(a, group) == scan(b, group)
-}
-
-// Losing a candidate doesn't disturb the groups that it wasn't serving.
-pub proof fn only_its_groups_move(candidates: [Candidate], lost: Candidate, group: Address) {
-  require scan(candidates, group) != lost
-
-  claim scan(candidates.filter(each => each != lost), group) == scan(candidates, group)
-
-  left = candidates.filter(each => each != lost)
-  one_answer(scan(left, group), scan(candidates, group), left, group)
 }

@@ -255,18 +255,11 @@ inline fn score(group: Address, rp: Address) -> u64 {
   (u64(election.hash(group, rp)) << 32) | u64(rp)
 }
 
-// The trie's answer is the one that SPEC.md asks for.
-pub proof fn trie_follows_the_rule(table: [Candidate], group: Address) {
-  claim election.is_elected(RpSet.new(table).lookup(group), table, group)
-}
-
 // The trie of a table, in any order, gives the scan's answer for every group.
 pub proof fn trie_agrees_with_scan(table: [Candidate], reordered: [Candidate], group: Address) {
   require is_permutation(table, reordered)
 
   claim RpSet.new(reordered).lookup(group) == election.scan(table, group)
-
-  election.one_answer(RpSet.new(reordered).lookup(group), election.scan(table, group), table, group)
 }
 
 // So does `answer`, which the command calls, for every group of a batch.

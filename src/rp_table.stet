@@ -40,7 +40,7 @@ spec fn Table.is_standby(self, entry: Candidate) -> Bool {
   not @preferred.has(entry) and any marked in @preferred { marked.range == entry.range }
 }
 
-// The whole rule, with marks. It's about all of the table's entries, and says nothing of standbys.
+// The whole rule for a user's table. It's about all the entries, and says nothing of standbys.
 spec fn Table.elects(self, answer: Candidate?, group: Address) -> Bool {
   winner = answer else return every other in @entries { not other.range.covers(group) }
   @entries.has(winner) and winner.range.covers(group) and every other in @entries {
@@ -63,7 +63,7 @@ pub proof fn answers_follow_the_rule(table: Table, group: Address) {
   claim table.elects(table.answer(group), group)
 }
 
-// The rule still leaves no choice.
+// The rule leaves no choice, so any two routers that follow it agree.
 proof fn one_answer(table: Table, a: Candidate?, b: Candidate?, group: Address) {
   require table.elects(a, group), table.elects(b, group)
 

@@ -1,15 +1,6 @@
 // Why the groups that aren't looked up can't have moved.
 part of comparison
 
-// Only the entries that contain a group have any say in its answer.
-proof fn same_entries_agree(a: [Candidate], b: [Candidate], group: Address) {
-  require every entry in a { b.has(entry) or not entry.range.covers(group) }
-  require every entry in b { a.has(entry) or not entry.range.covers(group) }
-  claim election.scan(a, group) == election.scan(b, group)
-
-  election.one_answer(election.scan(a, group), election.scan(b, group), b, group)
-}
-
 proof fn unchanged_groups_stay(comparison: Comparison, from: Int, to: Int) {
   require 0 <= from <= to <= 1 << 32, every group in from..to { not comparison.changed.has(group) }
   decreases to - from
