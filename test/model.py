@@ -1,11 +1,13 @@
 #!/usr/bin/env python3
-# Compares the built program, $PROGRAM, with a model that's written from SPEC.md and NOTES.md, and
-# shares no code with it. The proofs are about the source, and this runs the processor's own vector
-# instructions.
+# Compares the built program, $PROGRAM, with a model that's written from SPEC.md, README.md and
+# NOTES.md, and shares no code with it. The proofs are about the source, and this runs the
+# processor's own vector instructions.
 import ipaddress
 import os
 import random
 import subprocess
+from dataclasses import dataclass, replace
+from pathlib import Path
 
 LAST = 2**32 - 1
 MULTICAST = range(0xE0000000, 0xF0000000)
@@ -26,22 +28,76 @@ def dotted(address):
     return str(ipaddress.IPv4Address(address))
 
 
-def entry(address, length, rp, is_preferred=False):
+def span_around(address, length):
     size = 2 ** (32 - length)
     first = address - address % size
-    return range(first, first + size), length, rp, is_preferred
+    return range(first, first + size)
 
 
-def answer_line(table, group):
-    ranks = [
-        (length, is_preferred, hash_of(group, rp), rp, span[0])
-        for span, length, rp, is_preferred in table
-        if group in span
-    ]
-    if not ranks:
-        return f"{dotted(group)} none"
-    length, _, _, rp, first = max(ranks)
-    return f"{dotted(group)} {dotted(rp)} {dotted(first)}/{length}"
+def prefix_length(span):
+    return 33 - len(span).bit_length()
+
+
+def span_text(span):
+    return f"{dotted(span.start)}/{prefix_length(span)}"
+
+
+@dataclass(frozen=True)
+class Entry:
+    span: range
+    rp: int
+    is_preferred: bool = False
+
+    def rank(self, group):
+        return prefix_length(self.span), self.is_preferred, hash_of(group, self.rp), self.rp
+
+    def line(self):
+        return f"{span_text(self.span)} {dotted(self.rp)}" + " preferred" * self.is_preferred
+
+
+def answer(table, group):
+    containing = [entry for entry in table if group in entry.span]
+    if not containing:
+        return "none"
+    winner = max(containing, key=lambda entry: entry.rank(group))
+    return f"{dotted(winner.rp)} {span_text(winner.span)}"
+
+
+# Standbys and repeats are left out.
+def candidates(table):
+    marked_spans = {entry.span for entry in table if entry.is_preferred}
+    return {entry for entry in table if entry.is_preferred or entry.span not in marked_spans}
+
+
+@dataclass
+class Outcome:
+    arguments: list
+    code: int
+    stdout: str
+    stderr: str
+
+
+# Standard input is an open file, or bytes to send through a pipe. The output is decoded by hand,
+# since text mode would hide a stray CR.
+def run(arguments, stdin=b""):
+    source = {"input": stdin} if isinstance(stdin, bytes) else {"stdin": stdin}
+    done = subprocess.run([os.environ["PROGRAM"], *arguments], capture_output=True, **source)
+    return Outcome(arguments, done.returncode, done.stdout.decode(), done.stderr.decode())
+
+
+def expect_accepted(seed, got, code=0):
+    assert (got.code, got.stderr) == (code, ""), f"seed {seed}: {got}"
+
+
+def expect_lines(seed, got, lines, code=0):
+    expect_accepted(seed, got, code)
+    for line, wanted in zip(got.stdout.split("\n"), lines + [""], strict=True):
+        assert line == wanted, f"seed {seed} {got.arguments}: got {line!r}, not {wanted!r}"
+
+
+def expect_refused(seed, got, start, stdout=""):
+    assert (got.code, got.stdout) == (2, stdout), f"seed {seed}: {got}"
+    assert got.stderr.startswith(f"rp-lookup: {start}"), f"seed {seed}: {got}, not {start!r}"
 
 
 # Each octet has one, two or three digits.
@@ -67,30 +123,30 @@ def any_multicast(rng):
 # The ranges nest around a few addresses, and some have more RPs than fit in one quad.
 def any_table(rng, count, shortest):
     centers = [MULTICAST[0], MULTICAST[-1]] + [any_multicast(rng) for _ in range(3)]
-    table = [entry(TIED_GROUP, 32, rp) for rp in TIED_RPS]
+    table = [Entry(span_around(TIED_GROUP, 32), rp) for rp in TIED_RPS]
     for _ in range(count):
         address = rng.choice(centers) ^ rng.getrandbits(rng.randint(1, 28))
         length = rng.randint(shortest, 32)
         for _ in range(rng.choice([1, 1, 2, 4, 5, 9])):
-            table.append(entry(address, length, any_rp(rng)))
+            table.append(Entry(span_around(address, length), any_rp(rng)))
     return table
 
 
 # Marks about this share of the entries. Some of those stay in the table without the mark too.
 def with_marks(rng, table, share):
     marked = []
-    for each in table:
+    for entry in table:
         if rng.random() < share:
-            marked += [(*each[:3], True)] + [each] * rng.randrange(2)
+            marked += [replace(entry, is_preferred=True)] + [entry] * rng.randrange(2)
         else:
-            marked.append(each)
+            marked.append(entry)
     return marked
 
 
 def groups_for(rng, table):
     groups = {0, LAST, TIED_GROUP} | {any_address(rng) for _ in range(200)}
     groups |= {any_multicast(rng) for _ in range(200)}
-    for span, *_ in table:
+    for span in (entry.span for entry in table):
         groups |= {span[0] - 1, span[0], rng.choice(span), span[-1], span[-1] + 1}
     return rng.sample(sorted(groups), len(groups))
 
@@ -102,34 +158,38 @@ def as_text(rng, lines):
 
 
 def write_table(rng, table, name="table"):
-    lines = [
-        f"{dotted(span[0])}/{length} {dotted(rp)}" + " preferred" * is_preferred
-        for span, length, rp, is_preferred in table
-    ]
-    text = as_text(rng, lines)
-    with open(name, "wb") as file:
-        file.write(text)
+    text = as_text(rng, [entry.line() for entry in table])
+    Path(name).write_bytes(text)
     return text
 
 
-def check(seed, count, shortest, share):
+# Every twelve seeds go through each size of table with each limit on its ranges' width.
+def table_for(rng, seed, share):
+    table = any_table(rng, count=[0, 5, 40, 300][seed % 4], shortest=[4, 8, 18][seed % 3])
+    return with_marks(rng, table, share)
+
+
+def check_lookup(seed, share):
     rng = random.Random(seed)
-    table = with_marks(rng, any_table(rng, count, shortest), share)
+    table = table_for(rng, seed, share)
     groups = groups_for(rng, table)
-    expected = [answer_line(table, group) for group in groups]
+    expected = [f"{dotted(group)} {answer(table, group)}" for group in groups]
     for options in ([], ["--scan"]):
         rng.shuffle(table)
         write_table(rng, table)
-        command = [os.environ["PROGRAM"], "lookup", "table"] + options
-        output = subprocess.check_output(command, input=as_text(rng, map(dotted, groups)))
-        for got, wanted in zip(output.decode().split("\n"), expected + [""], strict=True):
-            assert got == wanted, f"seed {seed} {options}: got {got!r}, not {wanted!r}"
+        got = run(["lookup", "table"] + options, stdin=as_text(rng, map(dotted, groups)))
+        expect_lines(seed, got, expected)
 
-    marked = {each[:3] for each in table if each[3]}
-    marked_spans = {span for span, _, _ in marked}
-    count = len(marked | {each[:3] for each in table if each[0] not in marked_spans})
-    output = subprocess.check_output([os.environ["PROGRAM"], "bench", "table", "--groups", "1000"])
-    assert output.decode().startswith(f"candidates:  {count:,}\n"), f"seed {seed}: {output}"
+
+def check_bench(seed, share):
+    rng = random.Random(seed)
+    table = table_for(rng, seed, share)
+    rng.shuffle(table)
+    write_table(rng, table)
+    got = run(["bench", "table", "--groups", "1000"])
+    expect_accepted(seed, got)
+    count = len(candidates(table))
+    assert got.stdout.startswith(f"candidates:  {count:,}\n"), f"seed {seed}: {got}"
 
 
 # Returns the number of the first line that no router could use, and the word for what's wrong.
@@ -154,20 +214,18 @@ def check_refusal(seed, share):
     for _ in range(2):
         address = rng.choice([any_multicast(rng), rng.choice(odd)])
         rp = rng.choice([any_rp(rng), rng.choice(odd)])
-        table.insert(rng.randint(0, len(table)), entry(address, rng.randint(0, 32), rp))
+        place = rng.randint(0, len(table))
+        table.insert(place, Entry(span_around(address, rng.randint(0, 32)), rp))
 
     bad = first_impossible(write_table(rng, with_marks(rng, table, share)))
     options = rng.choice([["lookup"], ["lookup", "--scan"], ["bench", "--groups", "1"]])
-    command = [os.environ["PROGRAM"]] + options + ["table"]
-    got = subprocess.run(command, input="239.1.2.3\n", capture_output=True, text=True)
+    got = run(options + ["table"], stdin=b"239.1.2.3\n")
     if bad is None:
-        assert (got.returncode, got.stderr) == (0, ""), f"seed {seed}: {got}"
+        expect_accepted(seed, got)
         return None
 
     number, word = bad
-    start = f"rp-lookup: line {number} of the table: expected a {word} "
-    assert (got.returncode, got.stdout) == (2, ""), f"seed {seed}: {got}"
-    assert got.stderr.startswith(start), f"seed {seed}: {got}, not {start!r}"
+    expect_refused(seed, got, f"line {number} of the table: expected a {word} ")
     return word
 
 
@@ -175,7 +233,7 @@ def check_refusal(seed, share):
 def diff_lines(old, new, groups, compared):
     moves = []
     for group in sorted(groups):
-        was, now = (answer_line(table, group).split(" ", 1)[1] for table in (old, new))
+        was, now = answer(old, group), answer(new, group)
         if was.split()[0] != now.split()[0]:
             moves.append((dotted(group), f"{was} -> {now}"))
 
@@ -206,42 +264,37 @@ def check_diff(seed, has_file, share):
     def nearby(shortest):
         address = rng.choice(centers) + rng.randint(-300, 300)
         address = min(max(address, MULTICAST[0]), MULTICAST[-1])
-        return entry(address, rng.randint(rng.choice([shortest, 23]), 32), rng.choice(rps))
+        span = span_around(address, rng.randint(rng.choice([shortest, 23]), 32))
+        return Entry(span, rng.choice(rps))
 
     def entries(shortest):
-        found = [nearby(shortest) for _ in range(rng.choice([0, 2, 12]))]
-        return [
-            (*each[:2], rp, False) for each in found for rp in rng.sample(rps, rng.randint(1, 6))
-        ]
+        spans = [nearby(shortest).span for _ in range(rng.choice([0, 2, 12]))]
+        return [Entry(span, rp) for span in spans for rp in rng.sample(rps, rng.randint(1, 6))]
 
     # The `remarked` entries are in both tables, but each table has its own marks on them.
     both = with_marks(rng, entries(4), share)
     only_old, only_new, remarked = (entries(4 if has_file else 23) for _ in range(3))
     old, new = (both + with_marks(rng, own + remarked, share) for own in (only_old, only_new))
     if has_file:
-        spans = [nearby(23) for _ in range(rng.choice([1, 20]))]
+        spans = [nearby(23).span for _ in range(rng.choice([1, 20]))]
         singles = [rng.choice([any_address, any_multicast])(rng) for _ in range(100)]
-        groups = {group for span, *_ in spans for group in span}
+        groups = {group for span in spans for group in span}
         groups |= {group for group in singles if group in MULTICAST}
-        lines = [f"{dotted(span[0])}/{bits}" for span, bits, *_ in spans] + [*map(dotted, singles)]
+        lines = [*map(span_text, spans), *map(dotted, singles)]
         options = ["--only", "groups"]
     else:
-        groups = {group for span, *_ in only_old + only_new + remarked for group in span}
+        groups = {group for entry in only_old + only_new + remarked for group in entry.span}
         lines, options = [], []
 
     report, listed = diff_lines(old, new, groups, len(groups if has_file else MULTICAST))
     for more, expected in [([], report), (["--list"], listed)] * 2:
         write_table(rng, jumbled(rng, old), "old")
         write_table(rng, jumbled(rng, new), "new")
-        with open("groups", "wb") as file:
-            file.write(as_text(rng, jumbled(rng, lines)))
-        command = [os.environ["PROGRAM"], "diff", "old", "new"] + options + more
-        got = subprocess.run(command, capture_output=True, text=True)
-        assert (got.returncode, got.stderr) == (int(len(expected) > 1), ""), f"seed {seed}: {got}"
-        for line, wanted in zip(got.stdout.split("\n"), expected + [""], strict=True):
-            assert line == wanted, f"seed {seed} {command}: got {line!r}, not {wanted!r}"
+        Path("groups").write_bytes(as_text(rng, jumbled(rng, lines)))
+        got = run(["diff", "old", "new"] + options + more)
+        expect_lines(seed, got, expected, code=int(len(expected) > 1))
 
-    return got.returncode
+    return got.code
 
 
 # Gives a few lines comments that are made of line breaks and their parts, and has one of the three
@@ -259,26 +312,23 @@ def check_comments(seed):
     ])
     starts = rng.choices(contents, k=len(comments))
     text = rng.choice([b"\n", b"\r\n"]).join(map(b"#".join, zip(starts, comments)))
-    for name, data in [("lines", text), ("empty", b"")]:
-        with open(name, "wb") as file:
-            file.write(data)
-
+    Path("lines").write_bytes(text)
+    Path("empty").write_bytes(b"")
     with open("lines", "rb") as file:
-        command = [os.environ["PROGRAM"]] + arguments
-        got = subprocess.run(command, stdin=file, capture_output=True, text=True)
+        got = run(arguments, stdin=file)
 
     bad = [at for at, comment in enumerate(comments, 1) if any(each in comment for each in breaks)]
     if bad:
-        start, words = f"rp-lookup: line {bad[0]} of the {source}: ", "line break"
+        start, words = f"line {bad[0]} of the {source}: ", "line break"
     elif source == "groups" and b"239.1.2.3" not in starts:
-        start, words = "rp-lookup: ", "no multicast group"
+        start, words = "", "no multicast group"
     else:
-        assert (got.returncode, got.stderr) == (0, ""), f"seed {seed}: {got}"
+        expect_accepted(seed, got)
         return None
 
     answers = starts[: bad[0] - 1].count(b"239.1.2.3") if source == "input" else 0
-    assert (got.returncode, got.stdout) == (2, "239.1.2.3 none\n" * answers), f"seed {seed}: {got}"
-    assert got.stderr.startswith(start) and words in got.stderr, f"seed {seed}: {got}"
+    expect_refused(seed, got, start, stdout="239.1.2.3 none\n" * answers)
+    assert words in got.stderr, f"seed {seed}: {got}"
     return words
 
 
@@ -286,7 +336,8 @@ assert len({hash_of(TIED_GROUP, rp) for rp in TIED_RPS}) == 1
 assert {check_comments(seed) for seed in range(600)} == {None, "line break", "no multicast group"}
 for share in (0, 0.3):
     for seed in range(24):
-        check(seed, count=[0, 5, 40, 300][seed % 4], shortest=[4, 8, 18][seed % 3], share=share)
+        check_lookup(seed, share)
+        check_bench(seed, share)
 
     assert {check_refusal(seed, share) for seed in range(300)} == {None, "multicast", "unicast"}
     for has_file in (False, True):
