@@ -1,4 +1,5 @@
 // The `bench` command, which reports on the trie and the scan for a table.
+import cli
 import extra/timing
 import ./bench { Results }
 import ./loading { load_candidates }
@@ -11,6 +12,9 @@ pub data Options {
 }
 
 pub type GroupCount = u32 where it >= 1
+
+// Without this, `--help` would leave out the comment on each option.
+Options is cli.Cli
 
 pub fn run(table: Path, options: Options) {
   // Repeats would slow only the scan. The rest stay in the table's order.

@@ -1,4 +1,5 @@
 // The `lookup` command, which prints each group's RP.
+import cli
 import ./answer_format
 import ./answers
 import ./batch { Batch, Finder }
@@ -15,6 +16,9 @@ import ./stream
 pub data Options {
   scan: Bool,  // use the linear scan in place of the trie
 }
+
+// Without this, `--help` would leave out the comment on each option.
+Options is cli.Cli
 
 pub fn run(table: Path, operands: [Text], options: Options) {
   // Whichever way is chosen, it has the plain scan's answers for the whole table, as it was read.

@@ -95,3 +95,18 @@ test "any other option may be repeated, and its last value counts" with scenario
       == without_times(run_command("bench rps --groups 300 --seed 3"))
   })
 }
+
+test "a command's help says what each of its options does" with scenarios {
+  (command, explanation) = each(
+    ("lookup", "use the linear scan in place of the trie"),
+    ("bench", "how many groups to look up"),
+    ("bench", "the same seed and table give the same groups"),
+    ("diff", "compare just the groups and ranges in FILE"),
+    ("diff", "print a line for each group that moves"),
+  )
+
+  with_tool(() => {
+    outcome = run_command("{command} --help")
+    expect outcome.exit_code == 0 and outcome.stdout.contains(explanation)
+  })
+}
